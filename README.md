@@ -1,0 +1,2 @@
+# directions
+Draws random directions, headless axes and rotations in three dimensions.
