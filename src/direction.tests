@@ -1,0 +1,33 @@
+import math { pi }
+
+test "a vector of any size keeps its direction" {
+  size = each(5e-324, 1e-200, 1.0, 1e200, 4e307)
+  direction = Direction(3.0 * size, 0.0, -4.0 * size)
+  expect direction.x.is_near(0.6, 1e-15) and direction.y == 0.0
+  expect direction.z.is_near(-0.8, 1e-15)
+}
+
+test "any vector is refused or gets unit length" (x: F64, y: F64, z: F64) {
+  direction = Direction(x, y, z) catch _ { return }
+  expect direction.vector().length().is_near(1.0, 1e-15)
+}
+
+expect Direction(0.0, -0.0, 0.0) fails :zero_length
+expect Direction(1.0, F64.nan(), 0.0) fails :not_finite
+expect Direction(1.0, 0.0, F64.infinity()) fails :not_finite
+expect Direction.from_angles(0.0, F64.infinity()) fails :not_finite
+expect "{Direction(0.0, -2.0, 0.0)}" == "(0, -1, 0)"
+
+test "angles are measured from +z, and from +x toward +y" {
+  expect Direction.from_angles(0.0, 1.0) == Direction.plus_z()
+  expect Direction.from_angles(pi / 2.0, 0.0).x == 1.0
+  expect Direction.from_angles(pi / 2.0, pi / 2.0).y == 1.0
+}
+
+test "an angle keeps its digits near 0 and pi" {
+  angle = each(0.0, 1e-12, 1e-6, 1.0, pi / 2.0, pi - 1e-12, pi)
+  direction = Direction.from_angles(angle, 2.0)
+  expect Direction.plus_z().angle_to(direction).is_near(angle, 1e-15 * angle)
+  expect Direction.plus_z().dot(direction).is_near(angle.cos(), 1e-15)
+  expect direction.angle_to(direction.opposite()) == pi
+}
