@@ -1,5 +1,6 @@
 // Unit vectors in three dimensions.
 
+import math { tau }
 import vectors { Vec3, vec3 }
 import ./problems { InputProblem }
 
@@ -62,4 +63,18 @@ pub fn Direction.dot(self, other: Direction) -> F64 { @vector().dot(other.vector
 pub fn Direction.angle_to(self, other: Direction) -> F64 {
   // The arccosine of the dot product would lose half its digits near 0 and pi.
   2.0 * (@vector() - other.vector()).length().atan2((@vector() + other.vector()).length())
+}
+
+// Returns the direction at some angle from this one, given that angle's cosine and sine. `turn`
+// says how far around this one it lies, where 1 is a full circle.
+internal fn Direction.tilted(self, cosine: F64, sine: F64, turn: F64) -> Direction {
+  // These two are at right angles to self and to each other, and are accurate at both poles. See
+  // Duff et al., "Building an Orthonormal Basis, Revisited" (2017).
+  side = F64.copysign(1.0, @z)
+  scale = -1.0 / (side + @z)
+  first = vec3(1.0 + side * @x * @x * scale, side * @x * @y * scale, -side * @x)
+  second = vec3(@x * @y * scale, side + @y * @y * scale, -@y)
+
+  azimuth = tau * turn
+  normalize(@vector() * cosine + first * (sine * azimuth.cos()) + second * (sine * azimuth.sin()))
 }

@@ -1,12 +1,14 @@
 // The ways in which a call can fail.
 
-pub type InputProblem = not_finite | zero_length
+pub type InputProblem = not_finite | zero_length | angle_out_of_range | band_too_thin
 
 InputProblem is Shown {
   fn text(self) -> Text {
     match self {
       :not_finite => "a number is infinite or NaN"
       :zero_length => "a vector of length 0 points nowhere"
+      :angle_out_of_range => "an angle has to be from 0 to pi radians"
+      :band_too_thin => "a band has to end at least 1e-12 radians after it starts"
     }
   }
 }

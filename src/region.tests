@@ -1,0 +1,89 @@
+import ./checks { circle_length, follows, is_even }
+
+fn centers() -> List<Direction> {
+  [
+    Direction.plus_z(),
+    Direction.plus_z().opposite(),
+    Direction(1.0, 0.0, -0.0),
+    Direction(1e-9, 0.0, -1.0),
+    Direction(2.0, -3.0, 6.0),
+  ]
+}
+
+test "draws over the sphere don't bunch along any line" {
+  var rng = random.new(1)
+  draws = Region.sphere().draws(edit rng, 4000)
+  for line in centers() { expect is_even(draws.map(draw => draw.dot(line)), -1.0, 1.0) }
+}
+
+test "draws follow the density" {
+  (low, high) = each((0.0, pi), (0.0, 0.5), (0.0, 1e-9), (1.4, 1.7), (0.2, 3.0), (pi - 1e-6, pi))
+  var rng = random.new(2)
+  center = Direction(2.0, -3.0, 6.0)
+  region = Region.band(center, low, high)
+  angles = region.draws(edit rng, 4000).map(draw => center.angle_to(draw))
+  density = region.density(region.at(0.5, 0.5))
+  expect follows(angles, low, high, angle => density * circle_length(angle))
+}
+
+test "draws go evenly around any center" {
+  center = each(centers())
+  var rng = random.new(3)
+  across = center.vector().unit_perpendicular() else panic("a center has unit length")
+  along = center.vector().cross(across)
+  draws = Region.cone(center, 0.3).draws(edit rng, 4000)
+  expect is_even(draws.map(d => d.vector().dot(along).atan2(d.vector().dot(across))), -pi, pi)
+}
+
+test "a draw on the edge stays inside, and is moved no more than rounding needs" {
+  (low, high) = each((0.0, 1.0), (0.0, 1e-11), (1.0, 1.0 + 2e-12), (0.1, 3.0), (pi - 2e-12, pi))
+  center = each(centers())
+  region = Region.band(center, low, high)
+  for step in 0..=50 {
+    inner = center.angle_to(region.at(0.0, F64(step) / 50.0))
+    outer = center.angle_to(region.at(1.0, F64(step) / 50.0))
+    expect low <= inner <= low + 1e-13
+    expect high - 1e-13 <= outer <= high
+  }
+}
+
+test "a cone that's narrower than rounding still holds its draws" (seed: u32) {
+  var rng = random.new(seed)
+  center = Region.sphere().draw(edit rng)
+  for angle in [0.0, 5e-324, 1e-200, 1e-17, 3e-16, 1e-15] {
+    draws = Region.cone(center, angle).draws(edit rng, 5)
+    expect draws.all(draw => center.angle_to(draw) <= angle)
+  }
+}
+
+test "a thin band can be anywhere, and gives as many draws as asked" (seed: u32, count: u8) {
+  var rng = random.new(seed)
+  pole = Region.sphere().draw(edit rng)
+  low = rng.float() * 3.14
+  high = low + 1.001e-12
+  draws = Region.band(pole, low, high).draws(edit rng, count)
+  expect draws.size == count
+  expect draws.all(draw => low <= pole.angle_to(draw) <= high)
+  expect draws.all(draw => high.cos() - 1e-14 <= pole.dot(draw) <= low.cos() + 1e-14)
+}
+
+test "known areas and densities" {
+  up = Direction.plus_z()
+  expect Region.sphere().solid_angle() == 4.0 * pi
+  expect Region.sphere().contains(up.opposite())
+  expect Region.cone(up, pi / 3.0).solid_angle().is_near(pi, 1e-14)
+  expect Region.cone(up, 1.0).density(up.opposite()) == 0.0
+  expect Region.band(up, 1.0, 2.0).density(up) == 0.0
+  expect Region.cone(up, 0.0).density(up) == F64.infinity()
+}
+
+test "bad angles are refused" {
+  up = Direction.plus_z()
+  bad = each(-0.1, 3.2, 30.0, F64.nan(), F64.infinity())
+  expect Region.cone(up, bad) fails :angle_out_of_range
+  expect Region.band(up, bad, pi) fails :angle_out_of_range
+  expect Region.band(up, 0.0, bad) fails :angle_out_of_range
+}
+
+expect Region.band(Direction.plus_z(), 1.0, 1.0) fails :band_too_thin
+expect Region.band(Direction.plus_z(), 2.0, 1.0) fails :band_too_thin
