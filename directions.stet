@@ -4,12 +4,14 @@
 pub module
 
 import ./src/direction
+import ./src/fisher
 import ./src/problems
 import ./src/region
 
 pub type Direction = direction.Direction
 pub type Region = region.Region
 pub type Fraction = region.Fraction
+pub type Fisher = fisher.Fisher
 pub type InputProblem = problems.InputProblem
 
 // The squared length of a direction or of a rotation's quaternion is within this of 1.

@@ -1,6 +1,11 @@
 // The ways in which a call can fail.
 
-pub type InputProblem = not_finite | zero_length | angle_out_of_range | band_too_thin
+pub type InputProblem =
+  | not_finite
+  | zero_length
+  | angle_out_of_range
+  | band_too_thin
+  | concentration_out_of_range
 
 InputProblem is Shown {
   fn text(self) -> Text {
@@ -9,6 +14,7 @@ InputProblem is Shown {
       :zero_length => "a vector of length 0 points nowhere"
       :angle_out_of_range => "an angle has to be from 0 to pi radians"
       :band_too_thin => "a band has to end at least 1e-12 radians after it starts"
+      :concentration_out_of_range => "a concentration has to be from 0 to 1e30"
     }
   }
 }

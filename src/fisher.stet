@@ -1,0 +1,76 @@
+// The von Mises-Fisher distribution, a bell curve for spheres.
+
+import math { pi }
+import random { Rng }
+import ./direction { Direction }
+import ./problems { InputProblem }
+import ./region { Fraction, Region }
+
+// At this concentration draws are 1e-15 radians apart, which is as fine as a direction resolves.
+pub const max_concentration = 1e30
+
+// The density is proportional to exp(concentration * cos(angle from the center)) inside `cone`, and
+// is 0 outside it.
+pub type Fisher { pub readonly cone: Region, pub readonly concentration: F64 }
+
+// A concentration of 0 is even, and a large one spreads draws by about 1 / sqrt(concentration)
+// radians each way. No draw is more than `max_angle` from the center.
+pub fn Fisher.new(center: Direction, concentration: F64, max_angle: F64 = pi) -> Fisher
+    fails InputProblem {
+  claim succeeds == (0.0 <= concentration <= max_concentration and 0.0 <= max_angle <= pi)
+  claim if succeeds { result.cone.has_limits(center, 0.0, max_angle) }
+
+  if not (0.0 <= concentration <= max_concentration) { fail :concentration_out_of_range }
+  Fisher { cone: Region.cone(center, max_angle), concentration }
+}
+
+pub fn Fisher.center(self) -> Direction { @cone.center }
+
+// Returns how far the density's logarithm falls from the center to the cone's edge. It falls in a
+// straight line with the depth that `Region.at` takes.
+fn Fisher.fall(self) -> F64 { @concentration * @cone.solid_angle() / (2.0 * pi) }
+
+// Below this fall, the density is even to within rounding.
+const negligible_fall = 1e-17
+
+// Returns the probability per steradian.
+pub fn Fisher.density(self, direction: Direction) -> F64 { @log_density(direction).exp() }
+
+// Returns the density's natural logarithm, even where the density is too small for an F64.
+pub fn Fisher.log_density(self, direction: Direction) -> F64 {
+  if not @cone.contains(direction) { return -F64.infinity() }
+
+  fall = @fall()
+  mean_height = if fall < negligible_fall { 1.0 } else { -(-fall).expm1() / fall }
+
+  // Half the squared chord is 1 - cos(angle), and keeps its digits in a tight cluster.
+  drop = @concentration * (direction.vector() - @center().vector()).length_squared() / 2.0
+  -drop - (mean_height * @cone.solid_angle()).ln()
+}
+
+// Turns two evenly spread numbers of your own into a draw. `depth` is the fraction of all draws
+// that are nearer to the center, and `turn` is the fraction of a circle around it.
+pub fn Fisher.at(self, depth: Fraction, turn: Fraction) -> Direction {
+  claim @cone.contains(result)
+
+  fall = @fall()
+  if fall < negligible_fall { return @cone.at(depth, turn) }
+
+  // At a depth of 1, rounding can carry this past the edge, and even to infinity.
+  area_depth = -(depth * (-fall).expm1()).log1p() / fall
+  @cone.at(min(area_depth, 1.0), turn)
+}
+
+pub fn Fisher.draw(self, edit rng: Rng) -> Direction {
+  claim @cone.contains(result)
+
+  depth = rng.float()
+  @at(depth, rng.float())
+}
+
+pub fn Fisher.draws(self, edit rng: Rng, count: Size) -> List<Direction> {
+  claim result.size == count
+  claim every direction in result { @cone.contains(direction) }
+
+  List.filled_by(count, _ => @draw(edit rng))
+}

@@ -1,0 +1,59 @@
+import ./checks { circle_length, follows }
+
+test "the density is the textbook's" {
+  concentration = each(1e-9, 0.5, 3.0, 200.0)
+  angle = each(0.0, 0.1, 2.0, pi)
+  density = Fisher(Direction.plus_z(), concentration).density(Direction.from_angles(angle, 1.0))
+  expected = concentration * (concentration * angle.cos()).exp() / (4.0 * pi * concentration.sinh())
+  expect (density / expected).is_near(1.0, 1e-12)
+}
+
+test "the logarithm of a vanishing density is still known" {
+  up = Direction.plus_z()
+  expect Fisher(up, 1e6).density(up.opposite()) == 0.0
+  expect Fisher(up, 1e6).log_density(up.opposite()).is_near((1e6 / (2.0 * pi)).ln() - 2e6, 1e-8)
+}
+
+test "draws follow the density, with or without a cone" {
+  concentration = each(0.0, 1e-300, 0.7, 10.0, 1e4, 1e20)
+  max_angle = each(pi, 0.4, 1e-10)
+  var rng = random.new(4)
+  center = Direction(-1.0, 4.0, -8.0)
+  draws = Fisher(center, concentration, max_angle).draws(edit rng, 3000)
+
+  upright = Fisher(Direction.plus_z(), concentration, max_angle)
+  reach = min(max_angle, 8.0 / concentration.sqrt())
+  expect follows(draws.map(draw => center.angle_to(draw)), 0.0, reach, angle => {
+    upright.density(Direction.from_angles(angle, 0.0) catch _ { panic("it's finite") })
+      * circle_length(angle)
+  })
+}
+
+test "the ends of the range give the center and the cone's edge" {
+  concentration = each(0.0, 5e-324, 1e-16, 1.0, 800.0, max_concentration)
+  max_angle = each(0.0, 1e-7, 1.0, pi)
+  center = Direction(1.0, 2.0, 3.0)
+  cluster = Fisher(center, concentration, max_angle)
+  expect center.angle_to(cluster.at(0.0, 0.3)) <= 1e-15
+  expect max_angle - 1e-7 * max_angle <= center.angle_to(cluster.at(1.0, 0.3)) <= max_angle
+}
+
+test "any cluster that's accepted draws inside its cone" (seed: u32, size: F64, count: u8) {
+  var rng = random.new(seed)
+  center = Region.sphere().draw(edit rng)
+  max_angle = pi * rng.float().powi(20)
+  cluster = Fisher(center, size.abs(), max_angle) catch _ { return }
+  draws = cluster.draws(edit rng, count)
+  expect draws.size == count
+  expect draws.all(draw => center.angle_to(draw) <= max_angle and cluster.density(draw) > 0.0)
+}
+
+test "there's no density outside the cone" {
+  expect Fisher(Direction.plus_z(), 1.0, 1.0).density(Direction(1.0, 0.0, 0.0)) == 0.0
+}
+
+test "bad settings are refused" {
+  bad = each(-1.0, 2e30, F64.infinity(), F64.nan())
+  expect Fisher(Direction.plus_z(), bad) fails :concentration_out_of_range
+  expect Fisher(Direction.plus_z(), 1.0, bad) fails :angle_out_of_range
+}
