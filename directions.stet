@@ -13,6 +13,7 @@ pub type Region = region.Region
 pub type Fraction = region.Fraction
 pub type Fisher = fisher.Fisher
 pub type InputProblem = problems.InputProblem
+pub type FitProblem = problems.FitProblem
 
 // The squared length of a direction or of a rotation's quaternion is within this of 1.
 pub const unit_tolerance = direction.unit_tolerance

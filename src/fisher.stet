@@ -1,9 +1,11 @@
 // The von Mises-Fisher distribution, a bell curve for spheres.
 
-import math { pi }
+import math { ExactSum, pi }
 import random { Rng }
-import ./direction { Direction }
-import ./problems { InputProblem }
+import vectors { Vec3, vec3 }
+import ./direction { Direction, normalize }
+import ./falloff { Falloff, min_preference }
+import ./problems { FitProblem, InputProblem }
 import ./region { Fraction, Region }
 
 // At this concentration draws are 1e-15 radians apart, which is as fine as a direction resolves.
@@ -73,4 +75,34 @@ pub fn Fisher.draws(self, edit rng: Rng, count: Size) -> List<Direction> {
   claim every direction in result { @cone.contains(direction) }
 
   List.filled_by(count, _ => @draw(edit rng))
+}
+
+// Returns the cluster that makes the observations likeliest, over the whole sphere.
+pub fn Fisher.fit(observations: [Direction]) -> Fisher fails FitProblem {
+  claim if not observations.is_empty() and mean_vector(observations).length() <= min_preference {
+    fails FitProblem.no_preferred_direction
+  }
+
+  if observations.is_empty() { fail :no_observations }
+  mean = mean_vector(observations)
+  preference = mean.length()
+  if preference <= min_preference { fail :no_preferred_direction }
+  center = normalize(mean / preference)
+
+  // The mean miss is also (1 - preference) / 2, but that loses a tight cluster's digits.
+  chords = math.sum_of(observations, seen => (seen.vector() - center.vector()).length_squared())
+  rate = Falloff.direction.fit_rate(chords / 4.0 / F64(observations.size), preference)
+  Fisher { cone: Region.sphere_around(center), concentration: rate / 2.0 }
+}
+
+// The sums are exact, so observations cancel out whatever their order and number.
+fn mean_vector(observations: [Direction]) -> Vec3<F64> {
+  var x = ExactSum.new(), y = ExactSum.new(), z = ExactSum.new()
+  for seen in observations {
+    x.add(seen.x)
+    y.add(seen.y)
+    z.add(seen.z)
+  }
+
+  vec3(x.value(), y.value(), z.value()) / F64(observations.size)
 }

@@ -57,3 +57,59 @@ test "bad settings are refused" {
   expect Fisher(Direction.plus_z(), bad) fails :concentration_out_of_range
   expect Fisher(Direction.plus_z(), 1.0, bad) fails :angle_out_of_range
 }
+
+test "a fit recovers the cluster that was drawn from" {
+  concentration = each(2.0, 50.0, 1e8, 1e24)
+  var rng = random.new(5)
+  center = Direction(-1.0, 4.0, -8.0)
+  fitted = Fisher.fit(Fisher(center, concentration).draws(edit rng, 4000))
+  expect fitted.center().angle_to(center) < 0.08 / concentration.sqrt()
+  expect (fitted.concentration / concentration).is_near(1.0, 0.08)
+}
+
+test "no nearby cluster is likelier than the fitted one" (seed: u32, extra: u8) {
+  var rng = random.new(seed)
+  source = Fisher(Region.sphere().draw(edit rng), 1e4 * rng.float().powi(8))
+  observations = source.draws(edit rng, 2 + Int(extra))
+  fitted = Fisher.fit(observations)
+  best = math.sum_of(observations, seen => fitted.log_density(seen))
+
+  nudge = min(0.01 / fitted.concentration.sqrt(), 1.0)
+  moved = Region.cone(fitted.center(), nudge).at(1.0, rng.float())
+  for rival in [
+    Fisher(fitted.center(), fitted.concentration * 1.01),
+    Fisher(fitted.center(), fitted.concentration * 0.99),
+    Fisher(moved, fitted.concentration),
+  ] {
+    expect math.sum_of(observations, seen => rival.log_density(seen)) < best
+  }
+}
+
+test "directions and their opposites cancel out, in any order" (seed: u32, extra: u8) {
+  var rng = random.new(seed)
+  half = Fisher(Direction.plus_z(), 5.0).draws(edit rng, 1 + Int(extra))
+  var observations = half + half.map(seen => seen.opposite())
+  expect Fisher.fit(observations) fails :no_preferred_direction
+  rng.shuffle(edit observations)
+  expect Fisher.fit(observations) fails :no_preferred_direction
+}
+
+test "the spokes of a wheel cancel out despite rounding, unless they lean" {
+  count = each(2, 3, 7, 360)
+  expect Fisher.fit(spokes(count, pi / 2.0)) fails :no_preferred_direction
+
+  leaning = Fisher.fit(spokes(count, pi / 2.0 - 1e-9))
+  expect leaning.center().angle_to(Direction.plus_z()) < 1e-6
+  expect leaning.concentration.is_near(3e-9, 1e-13)
+}
+
+fn spokes(count: Size, polar: F64) -> List<Direction> {
+  List.filled_by(count, i => Direction.from_angles(polar, 2.0 * pi * F64(i) / F64(count)))
+}
+
+test "copies of one direction have no spread" (seed: u32, extra: u8) {
+  var rng = random.new(seed)
+  expect Fisher.fit(List.filled(1 + Int(extra), Region.sphere().draw(edit rng))) fails :no_spread
+}
+
+expect Fisher.fit([]) fails :no_observations

@@ -18,3 +18,15 @@ InputProblem is Shown {
     }
   }
 }
+
+pub type FitProblem = no_observations | no_preferred_direction | no_spread
+
+FitProblem is Shown {
+  fn text(self) -> Text {
+    match self {
+      :no_observations => "there are no observations to fit"
+      :no_preferred_direction => "the observations cancel out, and have no preferred direction"
+      :no_spread => "the observations have no spread, so their concentration is infinite"
+    }
+  }
+}

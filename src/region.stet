@@ -41,8 +41,9 @@ fn Shares.new(min_angle: F64, max_angle: F64) -> Shares {
 }
 
 // Returns the whole sphere, with +z as its center.
-pub fn Region.sphere() -> Region {
-  center = Direction.plus_z()
+pub fn Region.sphere() -> Region { Region.sphere_around(Direction.plus_z()) }
+
+internal fn Region.sphere_around(center: Direction) -> Region {
   Region { center, min_angle: 0.0, max_angle: pi, shares: Shares(0.0, pi), member: center }
 }
 
