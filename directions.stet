@@ -3,15 +3,19 @@
 
 pub module
 
+import ./src/axis
 import ./src/direction
 import ./src/fisher
 import ./src/problems
 import ./src/region
+import ./src/watson
 
 pub type Direction = direction.Direction
+pub type Axis = axis.Axis
 pub type Region = region.Region
 pub type Fraction = region.Fraction
 pub type Fisher = fisher.Fisher
+pub type Watson = watson.Watson
 pub type InputProblem = problems.InputProblem
 pub type FitProblem = problems.FitProblem
 

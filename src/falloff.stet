@@ -5,13 +5,19 @@
 // farthest. Every cluster's density is proportional to exp(-rate * miss), and only the numbers of
 // parts differ.
 
+import random { Rng }
 import ./problems { FitProblem }
 
-// For a direction, the miss is sin(angle / 2)^2, which is spread like that of two parts out of
-// four.
+// With t as the angle from the center, the miss is sin(t)^2 for an axis and cos(t)^2 in a girdle.
+// For a direction it's sin(t / 2)^2, which is spread like the miss of two parts out of four.
 pub table Falloff | across: Int | along: Int {
   direction       | 2           | 2
+  axis            | 2           | 1
+  girdle          | 1           | 2
 }
+
+// At this concentration draws are 1e-15 radians apart, which is as fine as a direction resolves.
+pub const max_concentration = 1e30
 
 // A preference is from 0 to 1, and rounding alone can leave about 1e-16 of one.
 pub const min_preference = 1e-12
@@ -19,11 +25,41 @@ pub const min_preference = 1e-12
 // This is the miss of about 1e-14 radians, which is near what rounding alone can cause.
 const min_miss = 1e-28
 
+// Returns the mean of exp(-rate * miss) over even draws, which scales a density to add up to 1.
+pub fn Falloff.mean_height(self, rate: F64) -> F64 {
+  kummer_of_negative(F64(@across) / 2.0, F64(@across + @along) / 2.0, rate)
+}
+
+// Draws a unit vector, and returns its lengths across the center and along it. This is exact
+// rejection sampling, from Kent, Ganeiber and Mardia, "A New Unified Approach for the Simulation of
+// a Wide Class of Directional Distributions" (2018).
+pub fn Falloff.draw_lengths(self, rate: F64, edit rng: Rng) -> (F64, F64) {
+  parts = F64(@across + @along)
+
+  // Any positive width gives the right distribution. With this one, over 40% of tries are kept.
+  width = F64(@along) + F64(@across) / (1.0 + 2.0 * rate / parts)
+  loop {
+    across = chi_squared(@across, edit rng) / (1.0 + 2.0 * rate / width)
+    along = chi_squared(@along, edit rng)
+    miss = across / (across + along)
+    ratio = (width + 2.0 * rate * miss) / parts
+    if rng.chance((parts / 2.0 * (1.0 - ratio + ratio.ln())).exp()) {
+      return (miss.sqrt(), (along / (across + along)).sqrt())
+    }
+  }
+}
+
+fn chi_squared(degrees: Int, edit rng: Rng) -> F64 {
+  var total = 0.0
+  for _ in 0..degrees { total += rng.normal().powi(2) }
+  total
+}
+
 // Returns the mean miss of draws at this rate.
 fn Falloff.mean_miss(self, rate: F64) -> F64 {
   a = F64(@across) / 2.0
   b = F64(@across + @along) / 2.0
-  a / b * kummer_of_negative(a + 1.0, b + 1.0, rate) / kummer_of_negative(a, b, rate)
+  a / b * kummer_of_negative(a + 1.0, b + 1.0, rate) / @mean_height(rate)
 }
 
 // Returns the rate that makes observations with this mean miss likeliest, which is the one whose

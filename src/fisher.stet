@@ -4,12 +4,9 @@ import math { ExactSum, pi }
 import random { Rng }
 import vectors { Vec3, vec3 }
 import ./direction { Direction, normalize }
-import ./falloff { Falloff, min_preference }
+import ./falloff { Falloff, max_concentration, min_preference }
 import ./problems { FitProblem, InputProblem }
 import ./region { Fraction, Region }
-
-// At this concentration draws are 1e-15 radians apart, which is as fine as a direction resolves.
-pub const max_concentration = 1e30
 
 // The density is proportional to exp(concentration * cos(angle from the center)) inside `cone`, and
 // is 0 outside it.

@@ -14,7 +14,8 @@ InputProblem is Shown {
       :zero_length => "a vector of length 0 points nowhere"
       :angle_out_of_range => "an angle has to be from 0 to pi radians"
       :band_too_thin => "a band has to end at least 1e-12 radians after it starts"
-      :concentration_out_of_range => "a concentration has to be from 0 to 1e30"
+      :concentration_out_of_range =>
+        "a concentration has to be from 0 to 1e30, or for axes from -1e30"
     }
   }
 }

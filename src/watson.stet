@@ -1,0 +1,58 @@
+// The Watson distribution, a bell curve for headless axes.
+
+import math { pi }
+import random { Rng }
+import ./axis { Axis }
+import ./direction { Direction }
+import ./falloff { Falloff, max_concentration }
+import ./problems { InputProblem }
+
+// The density is proportional to exp(concentration * cos(angle from the center)^2).
+pub type Watson { pub readonly center: Axis, pub readonly concentration: F64, log_peak: F64 }
+
+// A positive concentration gathers axes around `center`. A negative one gathers them in a girdle,
+// along the plane at right angles to it. A large one spreads draws by about
+// 1 / sqrt(2 * |concentration|) radians each way.
+pub fn Watson.new(center: Axis, concentration: F64) -> Watson fails InputProblem {
+  if not (concentration.abs() <= max_concentration) { fail :concentration_out_of_range }
+  build(center, concentration)
+}
+
+// Returns the distribution in which all axes are equally likely.
+pub fn Watson.even() -> Watson { build(Axis.along(Direction.plus_z()), 0.0) }
+
+fn build(center: Axis, concentration: F64) -> Watson {
+  mean_height = falloff_for(concentration).mean_height(concentration.abs())
+  Watson { center, concentration, log_peak: -(2.0 * pi * mean_height).ln() }
+}
+
+fn falloff_for(concentration: F64) -> Falloff {
+  if concentration < 0.0 { :girdle } else { :axis }
+}
+
+// Returns the probability per steradian. Each axis counts once, so they cover 2 * pi in all.
+pub fn Watson.density(self, axis: Axis) -> F64 { @log_density(axis).exp() }
+
+// Returns the density's natural logarithm, even where the density is too small for an F64.
+pub fn Watson.log_density(self, axis: Axis) -> F64 {
+  miss = if @concentration < 0.0 { girdle_miss(@center, axis) } else { axis_miss(@center, axis) }
+  @log_peak - @concentration.abs() * miss
+}
+
+fn axis_miss(center: Axis, axis: Axis) -> F64 {
+  center.direction.vector().cross(axis.direction.vector()).length_squared()
+}
+
+fn girdle_miss(pole: Axis, axis: Axis) -> F64 { pole.direction.dot(axis.direction).powi(2) }
+
+pub fn Watson.draw(self, edit rng: Rng) -> Axis {
+  (across, along) = falloff_for(@concentration).draw_lengths(@concentration.abs(), edit rng)
+  (cosine, sine) = if @concentration < 0.0 { (across, along) } else { (along, across) }
+  Axis.along(@center.direction.tilted(cosine, sine, rng.float()))
+}
+
+pub fn Watson.draws(self, edit rng: Rng, count: Size) -> List<Axis> {
+  claim result.size == count
+
+  List.filled_by(count, _ => @draw(edit rng))
+}
