@@ -2,10 +2,12 @@
 
 import math { pi }
 import random { Rng }
+import vectors { vec3 }
 import ./axis { Axis }
-import ./direction { Direction }
+import ./direction { Direction, normalize }
 import ./falloff { Falloff, max_concentration }
-import ./problems { InputProblem }
+import ./problems { FitProblem, InputProblem }
+import ./scatter { End, find_center }
 
 // The density is proportional to exp(concentration * cos(angle from the center)^2).
 pub type Watson { pub readonly center: Axis, pub readonly concentration: F64, log_peak: F64 }
@@ -55,4 +57,26 @@ pub fn Watson.draws(self, edit rng: Rng, count: Size) -> List<Axis> {
   claim result.size == count
 
   List.filled_by(count, _ => @draw(edit rng))
+}
+
+// Returns the cluster that makes the observations likeliest. Its concentration is positive.
+pub fn Watson.fit_cluster(observations: [Axis]) -> Watson fails FitProblem {
+  (center, preference) = fit_center(observations, :nearest)
+  miss = math.sum_of(observations, seen => axis_miss(center, seen)) / F64(observations.size)
+  build(center, Falloff.axis.fit_rate(miss, preference))
+}
+
+// Returns the girdle that makes the observations likeliest. Its center is the pole of their plane,
+// and its concentration is negative.
+pub fn Watson.fit_girdle(observations: [Axis]) -> Watson fails FitProblem {
+  (pole, preference) = fit_center(observations, :farthest)
+  miss = math.sum_of(observations, seen => girdle_miss(pole, seen)) / F64(observations.size)
+  build(pole, -Falloff.girdle.fit_rate(miss, preference))
+}
+
+fn fit_center(observations: [Axis], end: End) -> (Axis, F64) fails FitProblem {
+  found =
+    find_center(observations, end, seen => [seen.direction.x, seen.direction.y, seen.direction.z])
+  [x, y, z] = found.line
+  (Axis.along(normalize(vec3(x, y, z))), found.preference)
 }

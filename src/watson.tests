@@ -57,3 +57,65 @@ test "the concentration has limits at both ends" {
   expect Watson(up, -max_concentration).draw(edit rng).direction.z < 1e-14
   expect Watson(up, each(-2e30, 2e30, F64.nan())) fails :concentration_out_of_range
 }
+
+fn fit(observations: [Axis], is_girdle: Bool) -> Watson {
+  if is_girdle { Watson.fit_girdle(observations) } else { Watson.fit_cluster(observations) }
+}
+
+test "a fit recovers the cluster or girdle that was drawn from" {
+  concentration = each(-1e22, -300.0, -5.0, 5.0, 300.0, 1e22)
+  var rng = random.new(9)
+
+  // Around this center, about half of the draws are stored by their other end.
+  center = Axis(7.0, -4.0, 0.0)
+  fitted = fit(Watson(center, concentration).draws(edit rng, 4000), concentration < 0.0)
+  expect fitted.center.angle_to(center) < 0.08 / concentration.abs().sqrt()
+  expect (fitted.concentration / concentration).is_near(1.0, 0.1)
+}
+
+test "nothing nearby is likelier than the fit" (seed: u32, extra: u8, is_girdle: Bool) {
+  var rng = random.new(seed)
+  source = Watson(Watson.even().draw(edit rng), 1e3 * (2.0 * rng.float() - 1.0).powi(7))
+  observations = source.draws(edit rng, 3 + Int(extra))
+  fitted = fit(observations, is_girdle)
+  best = math.sum_of(observations, seen => fitted.log_density(seen))
+
+  nudge = 0.01 / fitted.concentration.abs().sqrt()
+  moved = Axis.along(fitted.center.direction.tilted(nudge.cos(), nudge.sin(), rng.float()))
+  for rival in [
+    Watson(fitted.center, fitted.concentration * 1.01),
+    Watson(fitted.center, fitted.concentration * 0.99),
+    Watson(moved, fitted.concentration),
+  ] {
+    expect math.sum_of(observations, seen => rival.log_density(seen)) < best
+  }
+}
+
+test "axes at right angles cancel out" (seed: u32) {
+  var rng = random.new(seed)
+  first = Watson.even().draw(edit rng)
+  second = Axis.along(first.direction.tilted(0.0, 1.0, 0.1))
+  third = Axis.along(first.direction.tilted(0.0, 1.0, 0.35))
+  expect Watson.fit_cluster([first, second]) fails :no_preferred_direction
+  expect Watson.fit_cluster([first, second, third]) fails :no_preferred_direction
+  expect Watson.fit_girdle([first, second, third]) fails :no_preferred_direction
+}
+
+test "copies of one axis have no spread, and lie in many planes" (seed: u32, extra: u8) {
+  var rng = random.new(seed)
+  copies = List.filled(1 + Int(extra), Watson.even().draw(edit rng))
+  expect Watson.fit_cluster(copies) fails :no_spread
+  expect Watson.fit_girdle(copies) fails :no_preferred_direction
+}
+
+test "two axes lie exactly in one plane, even if they're close" (seed: u32) {
+  var rng = random.new(seed)
+  first = Watson.even().draw(edit rng)
+  for angle in [1.0, 1e-2, 1e-5] {
+    second = Axis.along(first.direction.tilted(angle.cos(), angle.sin(), rng.float()))
+    expect Watson.fit_girdle([first, second]) fails :no_spread
+  }
+}
+
+expect Watson.fit_cluster([]) fails :no_observations
+expect Watson.fit_girdle([]) fails :no_observations
