@@ -8,10 +8,13 @@ import ./src/direction
 import ./src/fisher
 import ./src/problems
 import ./src/region
+import ./src/rotation
 import ./src/watson
 
 pub type Direction = direction.Direction
 pub type Axis = axis.Axis
+pub type Rotation = rotation.Rotation
+pub type Matrix = rotation.Matrix
 pub type Region = region.Region
 pub type Fraction = region.Fraction
 pub type Fisher = fisher.Fisher

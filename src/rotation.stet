@@ -1,0 +1,122 @@
+// Rotations in three dimensions. Space is right-handed, and a positive angle goes counterclockwise
+// as seen from the tip of its axis.
+
+import vectors { Vec3, Vec4, vec3, vec4 }
+import ./direction { Direction, normalize, unit_tolerance }
+import ./problems { InputProblem }
+
+// A unit quaternion, whose real part is `w`. Negating all four parts gives the same rotation, so
+// compare two by `angle_to`.
+pub type Rotation {
+  pub readonly w: F64,
+  pub readonly x: F64,
+  pub readonly y: F64,
+  pub readonly z: F64,
+}
+  claim (@w * @w + @x * @x + @y * @y + @z * @z - 1.0).abs() <= unit_tolerance
+
+pub Rotation is Shown {
+  fn text(self) -> Text { "(w: {@w}, x: {@x}, y: {@y}, z: {@z})" }
+}
+
+// Three rows, which multiply a column vector on their right.
+pub type Matrix = [[F64; 3]; 3]
+
+pub fn Rotation.identity() -> Rotation { Rotation { w: 1.0, x: 0.0, y: 0.0, z: 0.0 } }
+
+// The quaternion may have any length but 0.
+pub fn Rotation.from_quaternion(w: F64, x: F64, y: F64, z: F64) -> Rotation fails InputProblem {
+  if not vec4(x, y, z, w).is_finite() { fail :not_finite }
+
+  // Dividing by the largest part first keeps the squares from overflowing or vanishing.
+  largest = vec4(x, y, z, w).max_abs_component()
+  if largest == 0.0 { fail :zero_length }
+  rescale(w / largest, x / largest, y / largest, z / largest)
+}
+
+pub fn Rotation.about(axis: Direction, angle: F64) -> Rotation fails InputProblem {
+  if not angle.is_finite() { fail :not_finite }
+  from_half_angle(axis, (angle / 2.0).cos_full_range(), (angle / 2.0).sin_full_range())
+}
+
+// Returns a rotation about `axis`, given the cosine and sine of half its angle.
+internal fn from_half_angle(axis: Direction, cosine: F64, sine: F64) -> Rotation {
+  rescale(cosine, sine * axis.x, sine * axis.y, sine * axis.z)
+}
+
+// Scales a quaternion whose length is already near 1.
+internal fn rescale(w: F64, x: F64, y: F64, z: F64) -> Rotation {
+  require w.abs() <= 2.0, x.abs() <= 2.0, y.abs() <= 2.0, z.abs() <= 2.0
+  require w * w + x * x + y * y + z * z >= 0.25
+
+  length = (w * w + x * x + y * y + z * z).sqrt()
+  Rotation { w: w / length, x: x / length, y: y / length, z: z / length }
+}
+
+pub fn Rotation.inverse(self) -> Rotation { rescale(@w, -@x, -@y, -@z) }
+
+// Returns the rotation that makes this one first, and `next` after it.
+pub fn Rotation.then(self, next: Rotation) -> Rotation {
+  (first_part, next_part) = (vec3(@x, @y, @z), vec3(next.x, next.y, next.z))
+  part = first_part * next.w + next_part * @w + next_part.cross(first_part)
+  rescale(next.w * @w - next_part.dot(first_part), part.x, part.y, part.z)
+}
+
+// Returns the angle of the smallest turn from this rotation to the other, from 0 to pi.
+pub fn Rotation.angle_to(self, other: Rotation) -> F64 {
+  between = @inverse().then(other)
+  2.0 * vec3(between.x, between.y, between.z).length().atan2(between.w.abs())
+}
+
+pub fn Rotation.matrix(self) -> Matrix {
+  // It doesn't mirror, stretch or shear.
+  claim (determinant(result) - 1.0).abs() <= 1e-12
+  claim is_orthonormal(result, 1e-12)
+
+  (w, x, y, z) = (@w, @x, @y, @z)
+  rows = [
+    [w * w + x * x - y * y - z * z, 2.0 * (x * y - w * z), 2.0 * (x * z + w * y)],
+    [2.0 * (x * y + w * z), w * w - x * x + y * y - z * z, 2.0 * (y * z - w * x)],
+    [2.0 * (x * z - w * y), 2.0 * (y * z + w * x), w * w - x * x - y * y + z * z],
+  ]
+
+  // But for rounding, the determinant and each row's squared length are powers of the quaternion's
+  // length.
+  spec squared_length = w * w + x * x + y * y + z * z
+  prove w.abs() <= 1.01 and x.abs() <= 1.01 and y.abs() <= 1.01 and z.abs() <= 1.01
+  prove (squared_length * squared_length - 1.0).abs() <= 3e-14
+  prove (squared_length * squared_length * squared_length - 1.0).abs() <= 5e-14
+  prove (determinant(rows) - squared_length * squared_length * squared_length).abs() <= 9e-13
+  prove (row_product(rows[0], rows[0]) - squared_length * squared_length).abs() <= 5e-13
+  prove (row_product(rows[1], rows[1]) - squared_length * squared_length).abs() <= 5e-13
+  prove (row_product(rows[2], rows[2]) - squared_length * squared_length).abs() <= 5e-13
+  rows
+}
+
+pub fn Rotation.rotate_vector(self, v: Vec3<F64>) -> Vec3<F64> {
+  [top, middle, bottom] = @matrix()
+  vec3(row_vector(top).dot(v), row_vector(middle).dot(v), row_vector(bottom).dot(v))
+}
+
+pub fn Rotation.rotate(self, direction: Direction) -> Direction {
+  normalize(@rotate_vector(direction.vector()))
+}
+
+fn row_vector(row: [F64; 3]) -> Vec3<F64> { vec3(row[0], row[1], row[2]) }
+
+pub spec fn determinant(m: Matrix) -> F64 {
+  m[0][0] * (m[1][1] * m[2][2] - m[1][2] * m[2][1])
+    - m[0][1] * (m[1][0] * m[2][2] - m[1][2] * m[2][0])
+    + m[0][2] * (m[1][0] * m[2][1] - m[1][1] * m[2][0])
+}
+
+pub spec fn is_orthonormal(m: Matrix, tolerance: F64) -> Bool {
+  (row_product(m[0], m[0]) - 1.0).abs() <= tolerance
+    and (row_product(m[1], m[1]) - 1.0).abs() <= tolerance
+    and (row_product(m[2], m[2]) - 1.0).abs() <= tolerance
+    and row_product(m[0], m[1]).abs() <= tolerance
+    and row_product(m[0], m[2]).abs() <= tolerance
+    and row_product(m[1], m[2]).abs() <= tolerance
+}
+
+spec fn row_product(a: [F64; 3], b: [F64; 3]) -> F64 { a[0] * b[0] + a[1] * b[1] + a[2] * b[2] }

@@ -1,0 +1,58 @@
+import math { pi }
+import random { Rng }
+
+fn any_rotation(edit rng: Rng) -> Rotation {
+  Rotation.from_quaternion(rng.normal(), rng.normal(), rng.normal(), rng.normal())
+}
+
+fn any_direction(edit rng: Rng) -> Direction { Direction(rng.normal(), rng.normal(), rng.normal()) }
+
+test "a quarter turn about z takes x to y" {
+  quarter = Rotation.about(Direction.plus_z(), pi / 2.0)
+  expect quarter.rotate(Direction(1.0, 0.0, 0.0)).y == 1.0
+  expect quarter.matrix()[1][0].is_near(1.0, 1e-15)
+}
+
+test "a rotation agrees with Rodrigues' formula" (seed: u32) {
+  var rng = random.new(seed)
+  axis = any_direction(edit rng)
+  angle = 10.0 * rng.normal()
+  v = any_direction(edit rng).vector() * 3.0
+  k = axis.vector()
+  expected = v * angle.cos() + k.cross(v) * angle.sin() + k * (k.dot(v) * (1.0 - angle.cos()))
+  expect (Rotation.about(axis, angle).rotate_vector(v) - expected).length() < 1e-14
+}
+
+test "rotations combine in order, and can be undone" (seed: u32) {
+  var rng = random.new(seed)
+  first = any_rotation(edit rng)
+  next = any_rotation(edit rng)
+  start = any_direction(edit rng)
+  expect first.then(next).rotate(start).angle_to(next.rotate(first.rotate(start))) < 1e-14
+  expect first.inverse().rotate(first.rotate(start)).angle_to(start) < 1e-14
+}
+
+test "a right hand stays a right hand" (seed: u32) {
+  var rng = random.new(seed)
+  turn = any_rotation(edit rng)
+  thumb = turn.rotate_vector(vec3(1.0, 0.0, 0.0)).cross(turn.rotate_vector(vec3(0.0, 1.0, 0.0)))
+  expect (thumb - turn.rotate_vector(vec3(0.0, 0.0, 1.0))).length() < 1e-14
+}
+
+test "the angle between rotations goes the short way" {
+  (angle, expected) = each((0.0, 0.0), (1e-12, 1e-12), (-1.0, 1.0), (pi, pi), (2.0 * pi - 1.0, 1.0))
+  start = Rotation.from_quaternion(1.0, 2.0, 3.0, 4.0)
+  end = start.then(Rotation.about(Direction(1.0, 1.0, 0.0), angle))
+  expect start.angle_to(end).is_near(expected, 1e-15)
+}
+
+test "a quaternion of any size and sign gives its rotation" {
+  size = each(5e-324, -1.0, 1.7e308)
+  third = Rotation.about(Direction(1.0, 1.0, 1.0), 2.0 * pi / 3.0)
+  expect Rotation.from_quaternion(size, size, size, size).angle_to(third) < 1e-15
+}
+
+expect Rotation.from_quaternion(0.0, 0.0, 0.0, 0.0) fails :zero_length
+expect Rotation.from_quaternion(1.0, 0.0, F64.nan(), 0.0) fails :not_finite
+expect Rotation.about(Direction.plus_z(), F64.infinity()) fails :not_finite
+expect "{Rotation.identity()}" == "(w: 1, x: 0, y: 0, z: 0)"
