@@ -6,6 +6,8 @@ pub type InputProblem =
   | angle_out_of_range
   | band_too_thin
   | concentration_out_of_range
+  | mirrors
+  | stretches
 
 InputProblem is Shown {
   fn text(self) -> Text {
@@ -16,6 +18,8 @@ InputProblem is Shown {
       :band_too_thin => "a band has to end at least 1e-12 radians after it starts"
       :concentration_out_of_range =>
         "a concentration has to be from 0 to 1e30, or for axes from -1e30"
+      :mirrors => "the matrix mirrors, so it isn't a rotation"
+      :stretches => "the matrix stretches or shears, so it isn't a rotation"
     }
   }
 }

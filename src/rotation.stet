@@ -1,7 +1,8 @@
 // Rotations in three dimensions. Space is right-handed, and a positive angle goes counterclockwise
 // as seen from the tip of its axis.
 
-import vectors { Vec3, Vec4, vec3, vec4 }
+import arrays
+import vectors { Vec3, vec3, vec4 }
 import ./direction { Direction, normalize, unit_tolerance }
 import ./problems { InputProblem }
 
@@ -32,6 +33,40 @@ pub fn Rotation.from_quaternion(w: F64, x: F64, y: F64, z: F64) -> Rotation fail
   largest = vec4(x, y, z, w).max_abs_component()
   if largest == 0.0 { fail :zero_length }
   rescale(w / largest, x / largest, y / largest, z / largest)
+}
+
+// A matrix that was rounded to three decimals is well within this of being orthonormal.
+const matrix_tolerance = 0.01
+
+// Reads a measured or rounded matrix, and refuses one that mirrors, stretches or shears.
+pub fn Rotation.from_matrix(matrix: Matrix) -> Rotation fails InputProblem {
+  rows = arrays.map(matrix, row_vector)
+  if not rows.all(row => row.is_finite()) { fail :not_finite }
+  for i in 0..3 {
+    for j in 0..=i {
+      expected = if i == j { 1.0 } else { 0.0 }
+      if not rows[i].dot(rows[j]).is_near(expected, matrix_tolerance) { fail :stretches }
+    }
+  }
+
+  [a, b, c] = rows
+  if a.dot(b.cross(c)) < 0.0 { fail :mirrors }
+
+  // Each of these is the quaternion times four times one of its own parts, which may be near 0. The
+  // largest is the most accurate.
+  multiples = [
+    [1.0 + a.x + b.y + c.z, c.y - b.z, a.z - c.x, b.x - a.y],
+    [c.y - b.z, 1.0 + a.x - b.y - c.z, a.y + b.x, a.z + c.x],
+    [a.z - c.x, a.y + b.x, 1.0 - a.x + b.y - c.z, b.z + c.y],
+    [b.x - a.y, a.z + c.x, b.z + c.y, 1.0 - a.x - b.y + c.z],
+  ]
+  var largest = 0
+  for i in 1..4 {
+    if multiples[i][i] > multiples[largest][largest] { largest = i }
+  }
+
+  [w, x, y, z] = multiples[largest]
+  Rotation.from_quaternion(w, x, y, z)
 }
 
 pub fn Rotation.about(axis: Direction, angle: F64) -> Rotation fails InputProblem {

@@ -56,3 +56,23 @@ expect Rotation.from_quaternion(0.0, 0.0, 0.0, 0.0) fails :zero_length
 expect Rotation.from_quaternion(1.0, 0.0, F64.nan(), 0.0) fails :not_finite
 expect Rotation.about(Direction.plus_z(), F64.infinity()) fails :not_finite
 expect "{Rotation.identity()}" == "(w: 1, x: 0, y: 0, z: 0)"
+
+test "a matrix reads back, even a rounded one, and its mirror image is refused" (seed: u32) {
+  var rng = random.new(seed)
+  half_turn = Rotation.about(any_direction(edit rng), pi)
+  for turn in [any_rotation(edit rng), half_turn, Rotation.identity()] {
+    [a, b, c] = turn.matrix()
+    expect Rotation.from_matrix([a, b, c]).angle_to(turn) < 1e-14
+    expect Rotation.from_matrix([b, a, c]) fails :mirrors
+
+    rounded = arrays.map(turn.matrix(), row => arrays.map(row, entry => entry.round_to(3)))
+    expect Rotation.from_matrix(rounded).angle_to(turn) < 2e-3
+  }
+}
+
+test "a matrix that isn't a rotation is refused" {
+  (top, middle) = ([1.0, 0.0, 0.0], [0.0, 1.0, 0.0])
+  bottom = each([0.0, 0.0, 0.0], [0.0, 0.0, 1.01], [0.6, 0.0, 0.8], [1e300, 1e300, 0.0])
+  expect Rotation.from_matrix([top, middle, bottom]) fails :stretches
+  expect Rotation.from_matrix([top, middle, [0.0, 0.0, F64.nan()]]) fails :not_finite
+}
