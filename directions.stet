@@ -9,6 +9,7 @@ import ./src/fisher
 import ./src/problems
 import ./src/region
 import ./src/rotation
+import ./src/rotation_fisher
 import ./src/watson
 
 pub type Direction = direction.Direction
@@ -19,6 +20,7 @@ pub type Region = region.Region
 pub type Fraction = region.Fraction
 pub type Fisher = fisher.Fisher
 pub type Watson = watson.Watson
+pub type RotationFisher = rotation_fisher.RotationFisher
 pub type InputProblem = problems.InputProblem
 pub type FitProblem = problems.FitProblem
 

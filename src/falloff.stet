@@ -9,11 +9,13 @@ import random { Rng }
 import ./problems { FitProblem }
 
 // With t as the angle from the center, the miss is sin(t)^2 for an axis and cos(t)^2 in a girdle.
-// For a direction it's sin(t / 2)^2, which is spread like the miss of two parts out of four.
+// For a rotation's quaternion it's sin(t / 2)^2. So it is for a direction, where that's spread like
+// the miss of two parts out of four.
 pub table Falloff | across: Int | along: Int {
   direction       | 2           | 2
   axis            | 2           | 1
   girdle          | 1           | 2
+  rotation        | 3           | 1
 }
 
 // At this concentration draws are 1e-15 radians apart, which is as fine as a direction resolves.

@@ -1,0 +1,71 @@
+// The isotropic matrix Fisher distribution, a bell curve for rotations.
+
+import math { pi }
+import random { Rng }
+import ./direction { Direction }
+import ./falloff { Falloff, max_concentration }
+import ./problems { FitProblem, InputProblem }
+import ./rotation { Rotation, from_half_angle, rescale }
+import ./scatter { find_center }
+
+// The density is proportional to exp(concentration * cos(angle from the center)).
+pub type RotationFisher {
+  pub readonly center: Rotation,
+  pub readonly concentration: F64,
+  log_peak: F64,
+}
+
+// A large concentration spreads draws by about 1 / sqrt(concentration) radians about each axis.
+pub fn RotationFisher.new(center: Rotation, concentration: F64) -> RotationFisher
+    fails InputProblem {
+  if not (0.0 <= concentration <= max_concentration) { fail :concentration_out_of_range }
+  build(center, concentration)
+}
+
+// Returns the distribution in which all rotations are equally likely.
+pub fn RotationFisher.even() -> RotationFisher { build(Rotation.identity(), 0.0) }
+
+// As cos(angle) is 1 - 2 * miss, the falloff's rate is twice the concentration.
+fn build(center: Rotation, concentration: F64) -> RotationFisher {
+  mean_height = Falloff.rotation.mean_height(2.0 * concentration)
+  RotationFisher { center, concentration, log_peak: -(8.0 * pi * pi * mean_height).ln() }
+}
+
+// Returns the probability per cubic radian. All rotations together fill 8 * pi^2 of those.
+pub fn RotationFisher.density(self, turn: Rotation) -> F64 { @log_density(turn).exp() }
+
+// Returns the density's natural logarithm, even where the density is too small for an F64.
+pub fn RotationFisher.log_density(self, turn: Rotation) -> F64 {
+  @log_peak - 2.0 * @concentration * miss(@center, turn)
+}
+
+fn miss(center: Rotation, turn: Rotation) -> F64 {
+  between = center.inverse().then(turn)
+  between.x * between.x + between.y * between.y + between.z * between.z
+}
+
+pub fn RotationFisher.draw(self, edit rng: Rng) -> Rotation {
+  (sine, cosine) = Falloff.rotation.draw_lengths(2.0 * @concentration, edit rng)
+  @center.then(from_half_angle(draw_direction(edit rng), cosine, sine))
+}
+
+// This is Region.sphere's draw, without the work of checking that it's inside.
+fn draw_direction(edit rng: Rng) -> Direction {
+  height = 2.0 * rng.float() - 1.0
+  Direction.plus_z().tilted(height, (1.0 - height * height).sqrt(), rng.float())
+}
+
+pub fn RotationFisher.draws(self, edit rng: Rng, count: Size) -> List<Rotation> {
+  claim result.size == count
+
+  List.filled_by(count, _ => @draw(edit rng))
+}
+
+// Returns the cluster that makes the observations likeliest.
+pub fn RotationFisher.fit(observations: [Rotation]) -> RotationFisher fails FitProblem {
+  found = find_center(observations, :nearest, seen => [seen.w, seen.x, seen.y, seen.z])
+  [w, x, y, z] = found.line
+  center = rescale(w, x, y, z)
+  mean_miss = math.sum_of(observations, seen => miss(center, seen)) / F64(observations.size)
+  build(center, Falloff.rotation.fit_rate(mean_miss, found.preference) / 2.0)
+}

@@ -1,0 +1,103 @@
+import ./checks { follows, is_even }
+
+fn about_z(angle: F64) -> Rotation {
+  Rotation.about(Direction.plus_z(), angle) catch _ { panic("the angle is finite") }
+}
+
+test "even rotations take any direction evenly over the sphere" {
+  var rng = random.new(10)
+  draws = RotationFisher.even().draws(edit rng, 4000)
+  start = each(Direction.plus_z(), Direction(1.0, 0.0, 0.0), Direction(2.0, -3.0, 6.0))
+  line = each(Direction.plus_z(), Direction(0.0, 1.0, 0.0))
+  expect is_even(draws.map(draw => draw.rotate(start).dot(line)), -1.0, 1.0)
+}
+
+test "the peak density agrees with Bessel functions" {
+  // These are exp(-k) * (I0(k) - I1(k)), worked out separately to 60 digits.
+  (concentration, expected) = each(
+    (0.0, 1.0),
+    (1.0, 2.5784919224393199e-1),
+    (29.0, 1.2943502828372199e-3),
+    (31.0, 1.1701038625981527e-3),
+    (500.0, 1.7854647255110774e-5),
+  )
+  peak = RotationFisher(about_z(1.0), concentration).density(about_z(1.0))
+  expect (8.0 * pi * pi * expected * peak).is_near(1.0, 1e-13)
+}
+
+test "draws follow the density, and stray equally about every axis" {
+  concentration = each(0.0, 0.5, 3.0, 29.0, 31.0, 1e18)
+  var rng = random.new(11)
+  center = Rotation.from_quaternion(1.0, -2.0, 3.0, 4.0)
+  draws = RotationFisher(center, concentration).draws(edit rng, 4000)
+
+  // The rotations at an angle from the center form a shell of area 16 * pi * sin(angle / 2)^2.
+  upright = RotationFisher(Rotation.identity(), concentration)
+  reach = min(pi, 8.0 / concentration.sqrt())
+  expect follows(draws.map(draw => center.angle_to(draw)), 0.0, reach, angle => {
+    upright.density(about_z(angle)) * 16.0 * pi * (angle / 2.0).sin().powi(2)
+  })
+
+  strays = draws.map(draw => center.inverse().then(draw))
+  axes = strays.map(stray => Direction(stray.x, stray.y, stray.z))
+  for line in [Direction.plus_z(), Direction(1.0, 1.0, 0.0)] {
+    expect is_even(axes.map(axis => axis.dot(line)), -1.0, 1.0)
+  }
+}
+
+test "any concentration that's accepted can be drawn from" (seed: u32, size: F64, count: u8) {
+  var rng = random.new(seed)
+  cluster = RotationFisher(RotationFisher.even().draw(edit rng), size.abs()) catch _ { return }
+  draws = cluster.draws(edit rng, count)
+  expect draws.size == count
+  expect draws.all(draw => cluster.log_density(draw).is_finite())
+}
+
+test "the concentration has limits" {
+  var rng = random.new(12)
+  center = about_z(2.0)
+  expect RotationFisher(center, max_concentration).draw(edit rng).angle_to(center) < 1e-14
+  expect RotationFisher(center, each(-1.0, 2e30, F64.nan())) fails :concentration_out_of_range
+}
+
+test "a fit recovers the cluster, whatever the quaternions' signs" {
+  concentration = each(2.0, 100.0, 1e22)
+  var rng = random.new(13)
+  center = Rotation.from_quaternion(0.0, -2.0, 3.0, 4.0)
+  draws = RotationFisher(center, concentration).draws(edit rng, 4000)
+  fitted = RotationFisher.fit(draws.map(q => {
+    sign = if rng.chance(0.5) { 1.0 } else { -1.0 }
+    Rotation.from_quaternion(sign * q.w, sign * q.x, sign * q.y, sign * q.z)
+  }))
+
+  expect fitted.center.angle_to(center) < 0.1 / concentration.sqrt()
+  expect (fitted.concentration / concentration).is_near(1.0, 0.06)
+}
+
+test "no nearby cluster is likelier than the fitted one" (seed: u32, extra: u8) {
+  var rng = random.new(seed)
+  source = RotationFisher(RotationFisher.even().draw(edit rng), 1e4 * rng.float().powi(8))
+  observations = source.draws(edit rng, 2 + Int(extra))
+  fitted = RotationFisher.fit(observations)
+  best = math.sum_of(observations, seen => fitted.log_density(seen))
+
+  nudge = Rotation.about(draw_direction(edit rng), 0.01 / fitted.concentration.sqrt())
+  for rival in [
+    RotationFisher(fitted.center, fitted.concentration * 1.01),
+    RotationFisher(fitted.center, fitted.concentration * 0.99),
+    RotationFisher(fitted.center.then(nudge), fitted.concentration),
+  ] {
+    expect math.sum_of(observations, seen => rival.log_density(seen)) < best
+  }
+}
+
+test "equal steps around a full turn cancel out, and copies have no spread" (seed: u32, extra: u8) {
+  var rng = random.new(seed)
+  start = RotationFisher.even().draw(edit rng)
+  count = 2 + Int(extra)
+  steps = List.filled_by(count, i => start.then(about_z(2.0 * pi * F64(i) / F64(count))))
+  expect RotationFisher.fit(steps) fails :no_preferred_direction
+  expect RotationFisher.fit(List.filled(count - 1, start)) fails :no_spread
+}
+
+expect RotationFisher.fit([]) fails :no_observations
