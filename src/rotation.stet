@@ -2,9 +2,11 @@
 // as seen from the tip of its axis.
 
 import arrays
+import math { tau }
 import vectors { Vec3, vec3, vec4 }
 import ./direction { Direction, normalize, unit_tolerance }
 import ./problems { InputProblem }
+import ./region { Fraction }
 
 // A unit quaternion, whose real part is `w`. Negating all four parts gives the same rotation, so
 // compare two by `angle_to`.
@@ -72,6 +74,14 @@ pub fn Rotation.from_matrix(matrix: Matrix) -> Rotation fails InputProblem {
 pub fn Rotation.about(axis: Direction, angle: F64) -> Rotation fails InputProblem {
   if not angle.is_finite() { fail :not_finite }
   from_half_angle(axis, (angle / 2.0).cos_full_range(), (angle / 2.0).sin_full_range())
+}
+
+// Turns three evenly spread numbers of your own into an evenly spread rotation. See Shoemake,
+// "Uniform Random Rotations" (1992).
+pub fn Rotation.even_at(share: Fraction, first_turn: Fraction, second_turn: Fraction) -> Rotation {
+  (first, second) = ((1.0 - share).sqrt(), share.sqrt())
+  (a, b) = (tau * first_turn, tau * second_turn)
+  rescale(first * a.cos(), first * a.sin(), second * b.cos(), second * b.sin())
 }
 
 // Returns a rotation about `axis`, given the cosine and sine of half its angle.

@@ -1,5 +1,6 @@
 import math { pi }
 import random { Rng }
+import ./checks { follows, is_even }
 
 fn any_rotation(edit rng: Rng) -> Rotation {
   Rotation.from_quaternion(rng.normal(), rng.normal(), rng.normal(), rng.normal())
@@ -75,4 +76,15 @@ test "a matrix that isn't a rotation is refused" {
   bottom = each([0.0, 0.0, 0.0], [0.0, 0.0, 1.01], [0.6, 0.0, 0.8], [1e300, 1e300, 0.0])
   expect Rotation.from_matrix([top, middle, bottom]) fails :stretches
   expect Rotation.from_matrix([top, middle, [0.0, 0.0, F64.nan()]]) fails :not_finite
+}
+
+test "even numbers give even rotations" {
+  var rng = random.new(14)
+  turns = List.filled_by(4000, _ => Rotation.even_at(rng.float(), rng.float(), rng.float()))
+  from = any_rotation(edit rng)
+  expect follows(turns.map(turn => from.angle_to(turn)), 0.0, pi, angle => (1.0 - angle.cos()) / pi)
+
+  start = any_direction(edit rng)
+  expect is_even(turns.map(turn => turn.rotate(start).z), -1.0, 1.0)
+  expect Rotation.even_at(0.0, 1.0, 1.0).angle_to(Rotation.even_at(1.0, 0.0, 1.0)) == pi
 }
