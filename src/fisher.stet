@@ -18,6 +18,7 @@ pub fn Fisher.new(center: Direction, concentration: F64, max_angle: F64 = pi) ->
     fails InputProblem {
   claim succeeds == (0.0 <= concentration <= max_concentration and 0.0 <= max_angle <= pi)
   claim if succeeds { result.cone.has_limits(center, 0.0, max_angle) }
+  claim if succeeds { result.concentration == concentration }
 
   if not (0.0 <= concentration <= max_concentration) { fail :concentration_out_of_range }
   Fisher { cone: Region.cone(center, max_angle), concentration }
