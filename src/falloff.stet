@@ -8,9 +8,9 @@
 import random { Rng }
 import ./problems { FitProblem }
 
-// With t as the angle from the center, the miss is sin(t)^2 for an axis and cos(t)^2 in a girdle.
-// For a rotation's quaternion it's sin(t / 2)^2. So it is for a direction, where that's spread like
-// the miss of two parts out of four.
+// With t as the angle from the center, the miss is sin(t)^2 for an axis, cos(t)^2 in a girdle, and
+// sin(t / 2)^2 for a rotation's quaternion or a direction. A direction has only three parts, but
+// over even draws its miss is spread like that of two parts out of four.
 pub table Falloff | across: Int | along: Int {
   direction       | 2           | 2
   axis            | 2           | 1

@@ -1,7 +1,6 @@
 // Rotations in three dimensions. Space is right-handed, and a positive angle goes counterclockwise
 // as seen from the tip of its axis.
 
-import arrays
 import math { tau }
 import vectors { Vec3, vec3, vec4 }
 import ./direction { Direction, normalize, unit_tolerance }
@@ -42,7 +41,7 @@ const matrix_tolerance = 0.01
 
 // Reads a measured or rounded matrix, and refuses one that mirrors, stretches or shears.
 pub fn Rotation.from_matrix(matrix: Matrix) -> Rotation fails InputProblem {
-  rows = arrays.map(matrix, row_vector)
+  rows = [row_vector(matrix[0]), row_vector(matrix[1]), row_vector(matrix[2])]
   if not rows.all(row => row.is_finite()) { fail :not_finite }
   for i in 0..3 {
     for j in 0..=i {

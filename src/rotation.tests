@@ -66,9 +66,12 @@ test "a matrix reads back, even a rounded one, and its mirror image is refused" 
     expect Rotation.from_matrix([a, b, c]).angle_to(turn) < 1e-14
     expect Rotation.from_matrix([b, a, c]) fails :mirrors
 
-    rounded = arrays.map(turn.matrix(), row => arrays.map(row, entry => entry.round_to(3)))
-    expect Rotation.from_matrix(rounded).angle_to(turn) < 2e-3
+    expect Rotation.from_matrix([rounded(a), rounded(b), rounded(c)]).angle_to(turn) < 2e-3
   }
+}
+
+fn rounded(row: [F64; 3]) -> [F64; 3] {
+  [row[0].round_to(3), row[1].round_to(3), row[2].round_to(3)]
 }
 
 test "a matrix that isn't a rotation is refused" {
