@@ -16,3 +16,19 @@
 5. Draws follow the density that's reported for them, and even draws don't bunch anywhere.
 6. Observations that cancel out are reported as having no preferred direction.
 7. A fit finds the center and spread that make my observations likeliest.
+
+## Other rules
+- Axes or rotations cancel out when no single center is best, as with two axes at right angles, or
+  equal steps around a full turn. The scatter matrix's two deciding eigenvalues are then within
+  1e-12. So copies of one axis have no preferred girdle.
+- Observations have no spread when they're within about 1e-14 radians of their center, or for a
+  girdle, of one plane. That includes a single observation, and a girdle of two. The limit is looser
+  where the center is barely preferred, since rounding then moves it more.
+- The caller chooses between a cluster and a girdle of axes. Neither fit checks that its shape suits
+  the observations.
+- `Fisher.fit` takes its observations to come from the whole sphere, and its result has no cone.
+- A cone or a band includes its edges. A cone of angle 0 draws its center, where its density is
+  infinite.
+- `Rotation.from_matrix` accepts rows that are orthonormal to within 0.01, so that rounded matrices
+  can be read, and returns a rotation near them.
+- Angles of a cone or a band outside 0 to pi are refused and not wrapped, which catches most degrees.
