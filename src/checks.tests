@@ -1,6 +1,8 @@
 // Statistics for the tests, which share no code with the package.
 
 import math { pi }
+import random
+import vectors { Vec3, vec3 }
 
 // Returns whether the values could have come from a density on `low..high`, by Kolmogorov and
 // Smirnov's test at a level of about 1 in 100,000. It also checks that the density adds up to 1.
@@ -29,9 +31,50 @@ pub fn is_even(values: [F64], low: F64, high: F64) -> Bool {
 // Returns the length of the circle on the unit sphere that's at this angle from a point.
 pub fn circle_length(angle: F64) -> F64 { 2.0 * pi * angle.sin() }
 
+// Returns how far around `center` a vector lies, from -pi to pi, from a start that `center` fixes.
+pub fn azimuth(center: Vec3<F64>, v: Vec3<F64>) -> F64 {
+  start = center.unit_perpendicular() else panic("a center has unit length")
+  v.dot(center.cross(start)).atan2(v.dot(start))
+}
+
+// Returns whether unit vectors are spread evenly around `center`. They also have to be even in each
+// of four rings, since a spiral is even as a whole.
+pub fn goes_evenly_around(center: Vec3<F64>, draws: [Vec3<F64>]) -> Bool {
+  outward = draws.sorted_by(v => (v - center).length()).map(v => azimuth(center, v))
+  is_even_throughout(outward, -pi, pi)
+}
+
+// Returns whether the values are even, and so is each quarter of the list.
+pub fn is_even_throughout(values: [F64], low: F64, high: F64) -> Bool {
+  is_even(values, low, high)
+    and values.chunks(values.size.ceil_div(4)).all(quarter => is_even(quarter, low, high))
+}
+
+// Returns whether two values all but coincide. That finds spokes too fine for `is_even` to see.
+pub fn has_repeats(values: [F64]) -> Bool {
+  sorted = values.sorted()
+  any i in 1..sorted.size { sorted[i] - sorted[i - 1] < 1e-7 }
+}
+
 test "the check tells a wrong density from the right one" {
   values = List.filled_by(4000, i => (F64(i) + 0.5) / 4000.0)
   expect is_even(values, 0.0, 1.0)
   expect not follows(values, 0.0, 1.0, x => 0.8 + 0.4 * x)
   expect not follows(values, 0.0, 1.0, _ => 1.001)
+}
+
+test "the check tells spokes and spirals from an even spread" {
+  up = vec3(0.0, 0.0, 1.0)
+  expect goes_evenly_around(up, spread_by((_, turn) => turn))
+  expect not goes_evenly_around(up, spread_by((_, turn) => (turn * 8.0).floor() / 8.0))
+  expect not goes_evenly_around(up, spread_by((polar, _) => polar))
+}
+
+fn spread_by(turn_at: fn(F64, F64) -> F64) -> List<Vec3<F64>> {
+  var rng = random.new(15)
+  List.filled_by(4000, _ => {
+    polar = rng.float()
+    around = 2.0 * pi * turn_at(polar, rng.float())
+    vec3(polar.sin() * around.cos(), polar.sin() * around.sin(), polar.cos())
+  })
 }

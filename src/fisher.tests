@@ -1,4 +1,4 @@
-import ./checks { circle_length, follows }
+import ./checks { azimuth, circle_length, follows, goes_evenly_around }
 
 test "the density is the textbook's" {
   concentration = each(1e-9, 0.5, 3.0, 200.0)
@@ -27,6 +27,40 @@ test "draws follow the density, with or without a cone" {
     upright.density(Direction.from_angles(angle, 0.0) catch _ { panic("it's finite") })
       * circle_length(angle)
   })
+}
+
+test "draws go evenly around the center, at every distance" {
+  concentration = each(0.0, 3.0, 1e18)
+  max_angle = each(pi, 0.4)
+  center = each(Direction.plus_z(), Direction(-1.0, 4.0, -8.0))
+  var rng = random.new(16)
+  draws = Fisher(center, concentration, max_angle).draws(edit rng, 4000)
+  expect goes_evenly_around(center.vector(), draws.map(draw => draw.vector()))
+}
+
+test "a depth is a fraction of the draws, and a turn is a fraction of a circle" (seed: u32) {
+  var rng = random.new(seed)
+  center = Region.sphere().draw(edit rng)
+  (depth, turn) = (rng.float(), rng.float())
+  for concentration in [1e-30, 1e-9, 1e-3, 3.0, 1e4] {
+    for max_angle in [0.4, pi] {
+      cluster = Fisher(center, concentration, max_angle)
+      draw = cluster.at(depth, turn)
+      nearer = (concentration * (center.dot(draw) - 1.0)).expm1()
+      expect (nearer / (concentration * (max_angle.cos() - 1.0)).expm1()).is_near(depth, 1e-11)
+
+      start = azimuth(center.vector(), cluster.at(0.5, 0.0).vector())
+      excess = azimuth(center.vector(), draw.vector()) - start - 2.0 * pi * turn
+      expect (excess / 2.0).sin().is_near(0.0, 1e-8)
+    }
+  }
+}
+
+test "each draw takes its depth and its turn straight from the generator" (seed: u32) {
+  var rng = random.new(seed), numbers = random.new(seed)
+  cluster = Fisher(Direction(-1.0, 4.0, -8.0), 3.0)
+  draws = cluster.draws(edit rng, 3) + [cluster.draw(edit rng)]
+  expect draws == List.filled_by(4, _ => cluster.at(numbers.float(), numbers.float()))
 }
 
 test "the ends of the range give the center and the cone's edge" {

@@ -1,4 +1,4 @@
-import ./checks { circle_length, follows, is_even }
+import ./checks { azimuth, circle_length, follows, goes_evenly_around, is_even }
 
 fn centers() -> List<Direction> {
   [
@@ -29,10 +29,28 @@ test "draws follow the density" {
 test "draws go evenly around any center" {
   center = each(centers())
   var rng = random.new(3)
-  across = center.vector().unit_perpendicular() else panic("a center has unit length")
-  along = center.vector().cross(across)
-  draws = Region.cone(center, 0.3).draws(edit rng, 4000)
-  expect is_even(draws.map(d => d.vector().dot(along).atan2(d.vector().dot(across))), -pi, pi)
+  draws = each(Region.cone(center, 0.3), Region.band(center, 1.0, 2.5)).draws(edit rng, 4000)
+  expect goes_evenly_around(center.vector(), draws.map(draw => draw.vector()))
+}
+
+test "a depth is a fraction of the area, and a turn is a fraction of a circle" (seed: u32) {
+  var rng = random.new(seed)
+  center = Region.sphere().draw(edit rng)
+  band = Region.band(center, 0.5, 2.0)
+  (depth, turn) = (rng.float(), rng.float())
+  draw = band.at(depth, turn)
+  expect ((F64.cos(0.5) - center.dot(draw)) / (F64.cos(0.5) - F64.cos(2.0))).is_near(depth, 1e-14)
+
+  start = azimuth(center.vector(), band.at(0.5, 0.0).vector())
+  excess = azimuth(center.vector(), draw.vector()) - start - 2.0 * pi * turn
+  expect (excess / 2.0).sin().is_near(0.0, 1e-14)
+}
+
+test "each draw takes its depth and its turn straight from the generator" (seed: u32) {
+  var rng = random.new(seed), numbers = random.new(seed)
+  band = Region.band(Direction(2.0, -3.0, 6.0), 0.5, 2.0)
+  draws = band.draws(edit rng, 3) + [band.draw(edit rng)]
+  expect draws == List.filled_by(4, _ => band.at(numbers.float(), numbers.float()))
 }
 
 test "a draw on the edge stays inside, and is moved no more than rounding needs" {

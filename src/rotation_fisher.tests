@@ -1,4 +1,4 @@
-import ./checks { follows, is_even }
+import ./checks { follows, goes_evenly_around, has_repeats, is_even, is_even_throughout }
 
 fn about_z(angle: F64) -> Rotation {
   Rotation.about(Direction.plus_z(), angle) catch _ { panic("the angle is finite") }
@@ -43,6 +43,22 @@ test "draws follow the density, and stray equally about every axis" {
   for line in [Direction.plus_z(), Direction(1.0, 1.0, 0.0)] {
     expect is_even(axes.map(axis => axis.dot(line)), -1.0, 1.0)
   }
+}
+
+test "the axis that a draw strays about is even, however far it strays" {
+  concentration = each(0.0, 3.0, 1e18)
+  var rng = random.new(18)
+  center = Rotation.from_quaternion(1.0, -2.0, 3.0, 4.0)
+  draws = RotationFisher(center, concentration).draws(edit rng, 4000)
+  strays = draws.sorted_by(draw => center.angle_to(draw)).map(draw => center.inverse().then(draw))
+  axes = strays.map(stray => Direction(stray.x, stray.y, stray.z).vector() * stray.w.sign())
+  for line in [Direction.plus_z().vector(), Direction(2.0, -3.0, 0.0).vector()] {
+    expect is_even_throughout(axes.map(axis => axis.dot(line)), -1.0, 1.0)
+    expect goes_evenly_around(line, axes)
+  }
+
+  expect not has_repeats(axes[..300].map(axis => axis.z))
+  expect not has_repeats(axes[..300].map(axis => axis.y.atan2(axis.x)))
 }
 
 test "any concentration that's accepted can be drawn from" (seed: u32, size: F64, count: u8) {

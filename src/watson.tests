@@ -1,4 +1,4 @@
-import ./checks { circle_length, follows, is_even }
+import ./checks { azimuth, circle_length, follows, goes_evenly_around, has_repeats, is_even }
 
 fn at_angle(angle: F64) -> Axis {
   Axis.along(Direction.from_angles(angle, 0.0) catch _ { panic("the angle is finite") })
@@ -36,6 +36,16 @@ test "draws follow the density, in a cluster or a girdle" {
     low + reach,
     angle => upright.density(at_angle(angle)) * circle_length(angle),
   )
+}
+
+test "draws go evenly around the center, at every distance" {
+  concentration = each(-1e18, -5.0, 0.0, 5.0, 1e18)
+  center = each(Direction.plus_z(), Direction(7.0, -4.0, 0.1))
+  var rng = random.new(17)
+  draws = Watson(Axis.along(center), concentration).draws(edit rng, 4000)
+  near_ends = draws.map(draw => draw.direction.vector() * center.dot(draw.direction).sign())
+  expect goes_evenly_around(center.vector(), near_ends)
+  expect not has_repeats(near_ends[..300].map(end => azimuth(center.vector(), end)))
 }
 
 test "any concentration that's accepted can be drawn from" (
