@@ -116,4 +116,45 @@ test "equal steps around a full turn cancel out, and copies have no spread" (see
   expect RotationFisher.fit(List.filled(count - 1, start)) fails :no_spread
 }
 
+// Returns six rotations at this angle from `center`, one each way about x, y and z.
+fn star(center: Rotation, angle: F64) -> List<Rotation> {
+  [Direction(1.0, 0.0, 0.0), Direction(0.0, 1.0, 0.0), Direction.plus_z()].flat_map(axis => {
+    [angle, -angle].map(signed => center.then(Rotation.about(axis, signed)))
+  })
+}
+
+// Returns rotations whose eigenvalue along `center` is above the other three by `gap`.
+fn leaning(center: Rotation, gap: F64) -> List<Rotation> {
+  star(center, 2.0 * ((1.0 + 3.0 * gap) / 4.0).sqrt().acos())
+}
+
+test "rotations get a fit for any preference over 1e-12, and none below it" (seed: u32) {
+  var rng = random.new(seed)
+  center = RotationFisher.even().draw(edit rng)
+  expect RotationFisher.fit(leaning(center, 0.99e-12)) fails :no_preferred_direction
+
+  for gap in [1.01e-12, 1e-10, 1e-7, 1e-4, 1e-3] {
+    fitted = RotationFisher.fit(leaning(center, gap))
+    expect fitted.center.angle_to(center) < 1e-14 / gap
+
+    // For a small concentration k, the mean of cos(angle / 2)^2 is 1 / 4 + k / 8.
+    expect (fitted.concentration / (6.0 * gap)).is_near(1.0, 0.01)
+  }
+}
+
+test "two rotations just short of a half turn apart cluster between them" {
+  half = (pi - each(1e-11, 1e-8, 1e-5)) / 2.0
+  fitted = RotationFisher.fit([about_z(0.3 - half), about_z(0.3 + half)])
+  expect fitted.center.angle_to(about_z(0.3)) < 1e-4
+}
+
+test "rotations have a spread once it's well over 1e-14 radians" (seed: u32) {
+  var rng = random.new(seed)
+  center = RotationFisher.even().draw(edit rng)
+  expect RotationFisher.fit(star(center, 5e-15)) fails :no_spread
+
+  angle = 4e-14
+  expect (RotationFisher.fit(star(center, angle)).concentration * angle * angle).is_near(3.0, 0.15)
+}
+
 expect RotationFisher.fit([]) fails :no_observations

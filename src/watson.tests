@@ -111,6 +111,60 @@ test "axes at right angles cancel out" (seed: u32) {
   expect Watson.fit_girdle([first, second, third]) fails :no_preferred_direction
 }
 
+// Returns three axes that are spaced equally around `center`, at this angle from it.
+fn tripod(center: Axis, angle: F64) -> List<Axis> {
+  up = center.direction.vector()
+  first = up.unit_perpendicular() else panic("a center has unit length")
+  List.filled_by(3, i => {
+    around = 2.0 * pi * F64(i) / 3.0
+    v = up * angle.cos() + (first * around.cos() + up.cross(first) * around.sin()) * angle.sin()
+    Axis(v.x, v.y, v.z)
+  })
+}
+
+// Returns axes whose eigenvalue along `center` is above the other two by `gap`.
+fn leaning(center: Axis, gap: F64) -> List<Axis> {
+  tripod(center, ((1.0 + 2.0 * gap) / 3.0).sqrt().acos())
+}
+
+test "axes get a fit for any preference over 1e-12, and none below it" (
+  seed: u32,
+  is_girdle: Bool,
+) {
+  var rng = random.new(seed)
+  center = Watson.even().draw(edit rng)
+  sign = if is_girdle { -1.0 } else { 1.0 }
+  expect fit(leaning(center, sign * 0.99e-12), is_girdle) fails :no_preferred_direction
+
+  for gap in [1.01e-12, 1e-10, 1e-7, 1e-4, 1e-3] {
+    fitted = fit(leaning(center, sign * gap), is_girdle)
+    expect fitted.center.angle_to(center) < 1e-14 / gap
+
+    // For a small concentration k, the mean of cos(angle)^2 is 1 / 3 + 4 * k / 45.
+    expect (fitted.concentration / (7.5 * sign * gap)).is_near(1.0, 0.01)
+    expect fit(leaning(center, sign * gap), not is_girdle) fails :no_preferred_direction
+  }
+}
+
+test "two axes just short of a right angle cluster between them" {
+  half = (pi / 2.0 - each(1e-11, 1e-8, 1e-5)) / 2.0
+  fitted = Watson.fit_cluster([at_angle(0.3 - half), at_angle(0.3 + half)])
+  expect fitted.center.angle_to(at_angle(0.3)) < 1e-4
+}
+
+test "axes have a spread once it's well over 1e-14 radians" (seed: u32) {
+  var rng = random.new(seed)
+  center = Watson.even().draw(edit rng)
+  expect Watson.fit_cluster(tripod(center, 5e-15)) fails :no_spread
+  expect Watson.fit_girdle(tripod(center, pi / 2.0 - 5e-15)) fails :no_spread
+
+  angle = 4e-14
+  cluster = Watson.fit_cluster(tripod(center, angle))
+  expect (cluster.concentration * angle * angle).is_near(1.0, 0.05)
+  girdle = Watson.fit_girdle(tripod(center, pi / 2.0 - angle))
+  expect (girdle.concentration * angle * angle).is_near(-0.5, 0.025)
+}
+
 test "copies of one axis have no spread, and lie in many planes" (seed: u32, extra: u8) {
   var rng = random.new(seed)
   copies = List.filled(1 + Int(extra), Watson.even().draw(edit rng))
