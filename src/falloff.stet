@@ -67,6 +67,8 @@ fn Falloff.mean_miss(self, rate: F64) -> F64 {
 // Returns the rate that makes observations with this mean miss likeliest, which is the one whose
 // draws have the same mean. `preference` is how clearly the observations single out their center.
 pub fn Falloff.fit_rate(self, mean_miss: F64, preference: F64) -> F64 fails FitProblem {
+  claim if mean_miss * preference <= 1e-28 { fails FitProblem.no_spread } else { succeeds }
+
   // The weaker the preference, the more rounding moves the center, and that adds to the misses.
   if mean_miss * preference <= min_miss { fail :no_spread }
 

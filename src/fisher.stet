@@ -77,8 +77,15 @@ pub fn Fisher.draws(self, edit rng: Rng, count: Size) -> List<Direction> {
 
 // Returns the cluster that makes the observations likeliest, over the whole sphere.
 pub fn Fisher.fit(observations: [Direction]) -> Fisher fails FitProblem {
-  claim if not observations.is_empty() and mean_vector(observations).length() <= min_preference {
+  // The limits are written out, so that changing the code's constants breaks the proof.
+  claim if observations.is_empty() {
+    fails FitProblem.no_observations
+  } else if mean_vector(observations).length() <= 1e-12 {
     fails FitProblem.no_preferred_direction
+  } else if spread(observations) * mean_vector(observations).length() <= 1e-28 {
+    fails FitProblem.no_spread
+  } else {
+    succeeds and result.cone.has_limits(mean_direction(observations), 0.0, pi)
   }
 
   if observations.is_empty() { fail :no_observations }
@@ -86,11 +93,22 @@ pub fn Fisher.fit(observations: [Direction]) -> Fisher fails FitProblem {
   preference = mean.length()
   if preference <= min_preference { fail :no_preferred_direction }
   center = normalize(mean / preference)
-
-  // The mean miss is also (1 - preference) / 2, but that loses a tight cluster's digits.
-  chords = math.sum_of(observations, seen => (seen.vector() - center.vector()).length_squared())
-  rate = Falloff.direction.fit_rate(chords / 4.0 / F64(observations.size), preference)
+  rate = Falloff.direction.fit_rate(mean_miss(observations, center), preference)
   Fisher { cone: Region.sphere_around(center), concentration: rate / 2.0 }
+}
+
+spec fn mean_direction(observations: [Direction]) -> Direction {
+  normalize(mean_vector(observations) / mean_vector(observations).length())
+}
+
+spec fn spread(observations: [Direction]) -> F64 {
+  mean_miss(observations, mean_direction(observations))
+}
+
+// This is also (1 - the mean's length) / 2, but that loses a tight cluster's digits.
+fn mean_miss(observations: [Direction], center: Direction) -> F64 {
+  chords = math.sum_of(observations, seen => (seen.vector() - center.vector()).length_squared())
+  chords / 4.0 / F64(observations.size)
 }
 
 // The sums are exact, so observations cancel out whatever their order and number.

@@ -137,6 +137,25 @@ test "the spokes of a wheel cancel out despite rounding, unless they lean" {
   expect leaning.concentration.is_near(3e-9, 1e-13)
 }
 
+test "directions get a fit for any mean longer than 1e-12, and none for a shorter one" {
+  count = each(2, 3, 360)
+  expect Fisher.fit(spokes(count, pi / 2.0 - 0.99e-12)) fails :no_preferred_direction
+  expect Fisher.fit(spokes(count, pi / 2.0 - 1.01e-12)).concentration.is_near(3.03e-12, 1e-14)
+}
+
+test "directions have a spread once it's well over 1e-14 radians" {
+  expect Fisher.fit(spokes(3, 5e-15)) fails :no_spread
+
+  angle = 4e-14
+  expect (Fisher.fit(spokes(3, angle)).concentration * angle * angle).is_near(2.0, 1e-9)
+}
+
+test "the mean keeps a small part among large ones that cancel" {
+  (large, small) =
+    (Direction(1.0, 2.0, 3.0), each(Direction(1e-20, 1e-20, 1.0), Direction(1.0, 0.0, 1e-20)))
+  expect mean_vector([large, small, large.opposite()]) == small.vector() / 3.0
+}
+
 fn spokes(count: Size, polar: F64) -> List<Direction> {
   List.filled_by(count, i => Direction.from_angles(polar, 2.0 * pi * F64(i) / F64(count)))
 }

@@ -13,20 +13,48 @@ pub data Center<n> { line: [F64; n], preference: F64 }
 
 pub fn find_center<T, n>(observations: [T], end: End, parts: fn(T) -> [F64; n]) -> Center<n>
     fails FitProblem {
-  require n >= 2
-
   if observations.is_empty() { fail :no_observations }
   var matrix = scatter_matrix(observations, parts)
   lines = diagonalize(edit matrix)
 
-  var order = List.filled_by(n, i => i)
-  order.sort_by(i => matrix[i][i])
-  if end is :nearest { order.reverse() }
-  (best, second) = (order[0], order[1])
+  scores = List.filled_by(n, i => if end is :nearest { matrix[i][i] } else { -matrix[i][i] })
+  best = clear_winner(scores) else fail :no_preferred_direction
+  Center { line: lines[best], preference: lead(scores, best) }
+}
 
-  preference = (matrix[best][best] - matrix[second][second]).abs()
-  if preference <= min_preference { fail :no_preferred_direction }
-  Center { line: lines[best], preference }
+// Returns the position of the highest score, unless rounding alone could have put it there.
+fn clear_winner(scores: [F64]) -> Size? {
+  claim if result is some(best) { best < scores.size }
+  claim if result is some(best) { wins_clearly(scores, best) }
+  claim if result is none {
+    every i in 0..scores.size { not wins_clearly(scores, i) }
+  }
+
+  for i in 0..scores.size {
+    if lead(scores, i) > min_preference { return i }
+  }
+
+  none
+}
+
+spec fn wins_clearly(scores: [F64], at: Int) -> Bool {
+  0 <= at < scores.size and every i in 0..scores.size { i == at or scores[at] - scores[i] > 1e-12 }
+}
+
+// Returns how far one score is above the best of the others.
+fn lead(scores: [F64], at: Size) -> F64 {
+  require at < scores.size
+
+  claim (result > 1e-12) == wins_clearly(scores, at)
+
+  var least = F64.infinity()
+  for i, score in scores {
+    invariant (least > 1e-12) == every k in 0..i { k == at or scores[at] - scores[k] > 1e-12 }
+
+    if i != at { least = min(least, scores[at] - score) }
+  }
+
+  least
 }
 
 // The sums are exact, so observations cancel out whatever their order and number.
