@@ -25,4 +25,7 @@ pub type InputProblem = problems.InputProblem
 pub type FitProblem = problems.FitProblem
 
 // The squared length of a direction or of a rotation's quaternion is within this of 1.
-pub const unit_tolerance = direction.unit_tolerance
+pub const unit_tolerance = 1e-14
+
+// Direction and Rotation each claim this figure.
+claim unit_tolerance == 1e-14

@@ -4,10 +4,8 @@ import math { tau }
 import vectors { Vec3, vec3 }
 import ./problems { InputProblem }
 
-pub const unit_tolerance = 1e-14
-
 pub type Direction { pub readonly x: F64, pub readonly y: F64, pub readonly z: F64 }
-  claim (@x * @x + @y * @y + @z * @z - 1.0).abs() <= unit_tolerance
+  claim (@x * @x + @y * @y + @z * @z - 1.0).abs() <= 1e-14
 
 pub Direction is Equal
 
@@ -50,6 +48,8 @@ internal fn normalize(v: Vec3<F64>) -> Direction {
 pub fn Direction.vector(self) -> Vec3<F64> { vec3(@x, @y, @z) }
 
 pub fn Direction.opposite(self) -> Direction {
+  claim result.x == -@x and result.y == -@y and result.z == -@z
+
   prove -@x * -@x == @x * @x
   prove -@y * -@y == @y * @y
   prove -@z * -@z == @z * @z

@@ -16,7 +16,7 @@ pub type Fisher { pub readonly cone: Region, pub readonly concentration: F64 }
 // radians each way. No draw is more than `max_angle` from the center.
 pub fn Fisher.new(center: Direction, concentration: F64, max_angle: F64 = pi) -> Fisher
     fails InputProblem {
-  claim succeeds == (0.0 <= concentration <= max_concentration and 0.0 <= max_angle <= pi)
+  claim succeeds == (0.0 <= concentration <= 1e30 and 0.0 <= max_angle <= pi)
   claim if succeeds { result.cone.has_limits(center, 0.0, max_angle) }
   claim if succeeds { result.concentration == concentration }
 

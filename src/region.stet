@@ -59,9 +59,7 @@ pub fn Region.cone(center: Direction, max_angle: F64) -> Region fails InputProbl
 // Returns the directions between two angles from `pole`. Its equator is at pi / 2.
 pub fn Region.band(pole: Direction, min_angle: F64, max_angle: F64) -> Region fails InputProblem {
   claim succeeds
-    == (0.0 <= min_angle <= pi
-      and 0.0 <= max_angle <= pi
-      and max_angle - min_angle >= min_band_width)
+    == (0.0 <= min_angle <= pi and 0.0 <= max_angle <= pi and max_angle - min_angle >= 1e-12)
   claim if succeeds { result.has_limits(pole, min_angle, max_angle) }
 
   if not (0.0 <= min_angle <= pi and 0.0 <= max_angle <= pi) { fail :angle_out_of_range }

@@ -3,7 +3,7 @@
 
 import math { tau }
 import vectors { Vec3, vec3, vec4 }
-import ./direction { Direction, normalize, unit_tolerance }
+import ./direction { Direction, normalize }
 import ./problems { InputProblem }
 import ./region { Fraction }
 
@@ -15,7 +15,7 @@ pub type Rotation {
   pub readonly y: F64,
   pub readonly z: F64,
 }
-  claim (@w * @w + @x * @x + @y * @y + @z * @z - 1.0).abs() <= unit_tolerance
+  claim (@w * @w + @x * @x + @y * @y + @z * @z - 1.0).abs() <= 1e-14
 
 pub Rotation is Shown {
   fn text(self) -> Text { "(w: {@w}, x: {@x}, y: {@y}, z: {@z})" }
@@ -28,6 +28,13 @@ pub fn Rotation.identity() -> Rotation { Rotation { w: 1.0, x: 0.0, y: 0.0, z: 0
 
 // The quaternion may have any length but 0.
 pub fn Rotation.from_quaternion(w: F64, x: F64, y: F64, z: F64) -> Rotation fails InputProblem {
+  claim succeeds
+    == (w.is_finite()
+      and x.is_finite()
+      and y.is_finite()
+      and z.is_finite()
+      and (w != 0.0 or x != 0.0 or y != 0.0 or z != 0.0))
+
   if not vec4(x, y, z, w).is_finite() { fail :not_finite }
 
   // Dividing by the largest part first keeps the squares from overflowing or vanishing.
@@ -41,16 +48,17 @@ const matrix_tolerance = 0.01
 
 // Reads a measured or rounded matrix, and refuses one that mirrors, stretches or shears.
 pub fn Rotation.from_matrix(matrix: Matrix) -> Rotation fails InputProblem {
-  rows = [row_vector(matrix[0]), row_vector(matrix[1]), row_vector(matrix[2])]
-  if not rows.all(row => row.is_finite()) { fail :not_finite }
-  for i in 0..3 {
-    for j in 0..=i {
-      expected = if i == j { 1.0 } else { 0.0 }
-      if not rows[i].dot(rows[j]).is_near(expected, matrix_tolerance) { fail :stretches }
-    }
+  // Such a matrix has a determinant near 1 or -1, so only the sign is in question.
+  claim if succeeds {
+    is_orthonormal(matrix, 0.01) and determinant(matrix) > -1e-12
   }
 
-  [a, b, c] = rows
+  claim if is_orthonormal(matrix, 0.01) and determinant(matrix) > 1e-12 { succeeds }
+
+  (a, b, c) = (row_vector(matrix[0]), row_vector(matrix[1]), row_vector(matrix[2]))
+  if not (a.is_finite() and b.is_finite() and c.is_finite()) { fail :not_finite }
+  errors = [a.dot(a) - 1.0, b.dot(b) - 1.0, c.dot(c) - 1.0, a.dot(b), a.dot(c), b.dot(c)]
+  if not errors.all(error => error.abs() <= matrix_tolerance) { fail :stretches }
   if a.dot(b.cross(c)) < 0.0 { fail :mirrors }
 
   // Each of these is the quaternion times four times one of its own parts, which may be near 0. The
@@ -138,6 +146,10 @@ pub fn Rotation.matrix(self) -> Matrix {
 }
 
 pub fn Rotation.rotate_vector(self, v: Vec3<F64>) -> Vec3<F64> {
+  claim identical(result.x, row_product(@matrix()[0], [v.x, v.y, v.z]))
+  claim identical(result.y, row_product(@matrix()[1], [v.x, v.y, v.z]))
+  claim identical(result.z, row_product(@matrix()[2], [v.x, v.y, v.z]))
+
   [top, middle, bottom] = @matrix()
   vec3(row_vector(top).dot(v), row_vector(middle).dot(v), row_vector(bottom).dot(v))
 }

@@ -18,6 +18,11 @@ pub type RotationFisher {
 // A large concentration spreads draws by about 1 / sqrt(concentration) radians about each axis.
 pub fn RotationFisher.new(center: Rotation, concentration: F64) -> RotationFisher
     fails InputProblem {
+  claim succeeds == (0.0 <= concentration <= 1e30)
+  claim if succeeds {
+    identical(result.center, center) and result.concentration == concentration
+  }
+
   if not (0.0 <= concentration <= max_concentration) { fail :concentration_out_of_range }
   build(center, concentration)
 }

@@ -16,6 +16,11 @@ pub type Watson { pub readonly center: Axis, pub readonly concentration: F64, lo
 // along the plane at right angles to it. A large one spreads draws by about
 // 1 / sqrt(2 * |concentration|) radians each way.
 pub fn Watson.new(center: Axis, concentration: F64) -> Watson fails InputProblem {
+  claim succeeds == (-1e30 <= concentration <= 1e30)
+  claim if succeeds {
+    identical(result.center, center) and result.concentration == concentration
+  }
+
   if not (concentration.abs() <= max_concentration) { fail :concentration_out_of_range }
   build(center, concentration)
 }
