@@ -29,7 +29,12 @@ pub type Region {
 // beyond it. They add up to 1, but each is kept, since a subtraction would lose a small one.
 type Shares { nearer: F64, within: F64, beyond: F64 }
 
-fn Shares.new(min_angle: F64, max_angle: F64) -> Shares {
+fn Shares.of_cone(max_angle: F64) -> Shares {
+  (cosine, sine) = ((max_angle / 2.0).cos(), (max_angle / 2.0).sin())
+  Shares { nearer: 0.0, within: sine * sine, beyond: cosine * cosine }
+}
+
+fn Shares.of_band(min_angle: F64, max_angle: F64) -> Shares {
   (inner_sine, inner_cosine) = ((min_angle / 2.0).sin(), (min_angle / 2.0).cos())
   (outer_sine, outer_cosine) = ((max_angle / 2.0).sin(), (max_angle / 2.0).cos())
   middle_sine = inner_sine * outer_cosine + inner_cosine * outer_sine
@@ -44,7 +49,7 @@ fn Shares.new(min_angle: F64, max_angle: F64) -> Shares {
 pub fn Region.sphere() -> Region { Region.sphere_around(Direction.plus_z()) }
 
 internal fn Region.sphere_around(center: Direction) -> Region {
-  Region { center, min_angle: 0.0, max_angle: pi, shares: Shares(0.0, pi), member: center }
+  Region { center, min_angle: 0.0, max_angle: pi, shares: Shares.of_cone(pi), member: center }
 }
 
 // Returns the directions within `max_angle` of `center`, so pi / 2 gives a hemisphere.
@@ -53,7 +58,7 @@ pub fn Region.cone(center: Direction, max_angle: F64) -> Region fails InputProbl
   claim if succeeds { result.has_limits(center, 0.0, max_angle) }
 
   if not (0.0 <= max_angle <= pi) { fail :angle_out_of_range }
-  Region { center, min_angle: 0.0, max_angle, shares: Shares(0.0, max_angle), member: center }
+  Region { center, min_angle: 0.0, max_angle, shares: Shares.of_cone(max_angle), member: center }
 }
 
 // Returns the directions between two angles from `pole`. Its equator is at pi / 2.
@@ -67,7 +72,13 @@ pub fn Region.band(pole: Direction, min_angle: F64, max_angle: F64) -> Region fa
 
   middle = (min_angle + max_angle) / 2.0
   member = pole.tilted(middle.cos(), middle.sin(), 0.0)
-  Region { center: pole, min_angle, max_angle, shares: Shares(min_angle, max_angle), member }
+  Region {
+    center: pole,
+    min_angle,
+    max_angle,
+    shares: Shares.of_band(min_angle, max_angle),
+    member,
+  }
 }
 
 pub spec fn Region.has_limits(self, center: Direction, min_angle: F64, max_angle: F64) -> Bool {

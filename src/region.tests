@@ -95,6 +95,12 @@ test "known areas and densities" {
   expect Region.cone(up, 0.0).density(up) == F64.infinity()
 }
 
+test "a cone of angle -0 is like one of 0, and has no negative density" {
+  up = Direction.plus_z()
+  expect Region.cone(up, -0.0).density(up) == F64.infinity()
+  expect Region.cone(up, -0.0).at(1.0, 0.3) == up
+}
+
 test "bad angles are refused" {
   up = Direction.plus_z()
   bad = each(-0.1, 3.2, 30.0, F64.nan(), F64.infinity())
