@@ -6,6 +6,7 @@ pub module
 import ./src/axis
 import ./src/direction
 import ./src/fisher
+import ./src/matrices
 import ./src/problems
 import ./src/region
 import ./src/rotation
@@ -15,7 +16,7 @@ import ./src/watson
 pub type Direction = direction.Direction
 pub type Axis = axis.Axis
 pub type Rotation = rotation.Rotation
-pub type Matrix = rotation.Matrix
+pub type Matrix = matrices.Matrix
 pub type Region = region.Region
 pub type Fraction = region.Fraction
 pub type Fisher = fisher.Fisher

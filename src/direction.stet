@@ -15,6 +15,7 @@ pub Direction is Shown {
 
 // Returns the direction of a vector, which may have any length but 0.
 pub fn Direction.new(x: F64, y: F64, z: F64) -> Direction fails InputProblem {
+  claim never panics
   claim succeeds
     == (x.is_finite() and y.is_finite() and z.is_finite() and (x != 0.0 or y != 0.0 or z != 0.0))
 
@@ -23,11 +24,24 @@ pub fn Direction.new(x: F64, y: F64, z: F64) -> Direction fails InputProblem {
 
   // Dividing by the largest part first keeps the squares from overflowing or vanishing.
   largest = max(x.abs(), max(y.abs(), z.abs()))
-  normalize(vec3(x / largest, y / largest, z / largest))
+  normalize(vec3(ratio(x, largest), ratio(y, largest), ratio(z, largest)))
+}
+
+internal fn ratio(part: F64, largest: F64) -> F64 {
+  proved require part.abs() <= largest, largest > 0.0, largest.is_finite()
+
+  claim result.abs() <= 1.0
+  claim if part.abs() == largest { result.abs() == 1.0 }
+
+  prove if part == largest { part / largest == 1.0 }
+  prove if part == -largest { part / largest == -1.0 }
+  part / largest
 }
 
 // Returns the direction at an angle from +z, and an azimuth that runs from +x toward +y.
 pub fn Direction.from_angles(polar: F64, azimuth: F64) -> Direction fails InputProblem {
+  claim never panics
+
   radius = polar.sin_full_range()
   x = radius * azimuth.cos_full_range()
   y = radius * azimuth.sin_full_range()

@@ -35,3 +35,8 @@ FitProblem is Shown {
     }
   }
 }
+
+// Proofs can't follow functions such as `sin` and `log1p`, so what they need of them is checked.
+pub fn math_is_inaccurate() -> never {
+  panic("std's math functions are as accurate as their documentation says")
+}

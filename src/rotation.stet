@@ -3,8 +3,10 @@
 
 import math { tau }
 import vectors { Vec3, vec3, vec4 }
-import ./direction { Direction, normalize }
-import ./problems { InputProblem }
+import ./circle { cosine_and_sine, cosine_and_sine_full_range, is_on_circle, scaled_circle }
+import ./direction { Direction, normalize, ratio }
+import ./matrices { Matrix, columns, determinant, is_orthonormal, keeps_lengths, row_product }
+import ./problems { InputProblem, math_is_inaccurate }
 import ./region { Fraction }
 
 // A unit quaternion, whose real part is `w`. Negating all four parts gives the same rotation, so
@@ -21,13 +23,11 @@ pub Rotation is Shown {
   fn text(self) -> Text { "(w: {@w}, x: {@x}, y: {@y}, z: {@z})" }
 }
 
-// Three rows, which multiply a column vector on their right.
-pub type Matrix = [[F64; 3]; 3]
-
 pub fn Rotation.identity() -> Rotation { Rotation { w: 1.0, x: 0.0, y: 0.0, z: 0.0 } }
 
 // The quaternion may have any length but 0.
 pub fn Rotation.from_quaternion(w: F64, x: F64, y: F64, z: F64) -> Rotation fails InputProblem {
+  claim never panics
   claim succeeds
     == (w.is_finite()
       and x.is_finite()
@@ -40,7 +40,7 @@ pub fn Rotation.from_quaternion(w: F64, x: F64, y: F64, z: F64) -> Rotation fail
   // Dividing by the largest part first keeps the squares from overflowing or vanishing.
   largest = vec4(x, y, z, w).max_abs_component()
   if largest == 0.0 { fail :zero_length }
-  rescale(w / largest, x / largest, y / largest, z / largest)
+  rescale(ratio(w, largest), ratio(x, largest), ratio(y, largest), ratio(z, largest))
 }
 
 // A matrix that was rounded to three decimals is well within this of being orthonormal.
@@ -48,6 +48,8 @@ const matrix_tolerance = 0.01
 
 // Reads a measured or rounded matrix, and refuses one that mirrors, stretches or shears.
 pub fn Rotation.from_matrix(matrix: Matrix) -> Rotation fails InputProblem {
+  claim never panics
+
   // Such a matrix has a determinant near 1 or -1, so only the sign is in question.
   claim if succeeds {
     is_orthonormal(matrix, 0.01) and determinant(matrix) > -1e-12
@@ -79,16 +81,25 @@ pub fn Rotation.from_matrix(matrix: Matrix) -> Rotation fails InputProblem {
 }
 
 pub fn Rotation.about(axis: Direction, angle: F64) -> Rotation fails InputProblem {
+  claim never panics except [math_is_inaccurate]
+  claim succeeds == angle.is_finite()
+
   if not angle.is_finite() { fail :not_finite }
-  from_half_angle(axis, (angle / 2.0).cos_full_range(), (angle / 2.0).sin_full_range())
+  (cosine, sine) = cosine_and_sine_full_range(angle / 2.0)
+  from_half_angle(axis, cosine, sine)
 }
 
 // Turns three evenly spread numbers of your own into an evenly spread rotation. See Shoemake,
 // "Uniform Random Rotations" (1992).
 pub fn Rotation.even_at(share: Fraction, first_turn: Fraction, second_turn: Fraction) -> Rotation {
+  claim never panics except [math_is_inaccurate]
+
   (first, second) = ((1.0 - share).sqrt(), share.sqrt())
-  (a, b) = (tau * first_turn, tau * second_turn)
-  rescale(first * a.cos(), first * a.sin(), second * b.cos(), second * b.sin())
+  (w, x) = cosine_and_sine(tau * first_turn)
+  (y, z) = cosine_and_sine(tau * second_turn)
+  prove is_on_circle(first, second)
+  proof two_circles(first, second, w, x, y, z)
+  rescale(first * w, first * x, second * y, second * z)
 }
 
 // Returns a rotation about `axis`, given the cosine and sine of half its angle.
@@ -105,10 +116,16 @@ internal fn rescale(w: F64, x: F64, y: F64, z: F64) -> Rotation {
   Rotation { w: w / length, x: x / length, y: y / length, z: z / length }
 }
 
-pub fn Rotation.inverse(self) -> Rotation { rescale(@w, -@x, -@y, -@z) }
+pub fn Rotation.inverse(self) -> Rotation {
+  claim never panics
+
+  rescale(@w, -@x, -@y, -@z)
+}
 
 // Returns the rotation that makes this one first, and `next` after it.
 pub fn Rotation.then(self, next: Rotation) -> Rotation {
+  claim never panics
+
   (first_part, next_part) = (vec3(@x, @y, @z), vec3(next.x, next.y, next.z))
   part = first_part * next.w + next_part * @w + next_part.cross(first_part)
   rescale(next.w * @w - next_part.dot(first_part), part.x, part.y, part.z)
@@ -116,6 +133,8 @@ pub fn Rotation.then(self, next: Rotation) -> Rotation {
 
 // Returns the angle of the smallest turn from this rotation to the other, from 0 to pi.
 pub fn Rotation.angle_to(self, other: Rotation) -> F64 {
+  claim never panics
+
   between = @inverse().then(other)
   2.0 * vec3(between.x, between.y, between.z).length().atan2(between.w.abs())
 }
@@ -124,6 +143,7 @@ pub fn Rotation.matrix(self) -> Matrix {
   // It doesn't mirror, stretch or shear.
   claim (determinant(result) - 1.0).abs() <= 1e-12
   claim is_orthonormal(result, 1e-12)
+  claim is_orthonormal(columns(result), 1e-12)
 
   (w, x, y, z) = (@w, @x, @y, @z)
   rows = [
@@ -142,6 +162,13 @@ pub fn Rotation.matrix(self) -> Matrix {
   prove (row_product(rows[0], rows[0]) - squared_length * squared_length).abs() <= 5e-13
   prove (row_product(rows[1], rows[1]) - squared_length * squared_length).abs() <= 5e-13
   prove (row_product(rows[2], rows[2]) - squared_length * squared_length).abs() <= 5e-13
+  spec cs = columns(rows)
+  prove (row_product(cs[0], cs[0]) - squared_length * squared_length).abs() <= 5e-13
+  prove (row_product(cs[1], cs[1]) - squared_length * squared_length).abs() <= 5e-13
+  prove (row_product(cs[2], cs[2]) - squared_length * squared_length).abs() <= 5e-13
+  prove row_product(cs[0], cs[1]).abs() <= 1e-12
+  prove row_product(cs[0], cs[2]).abs() <= 1e-12
+  prove row_product(cs[1], cs[2]).abs() <= 1e-12
   rows
 }
 
@@ -149,30 +176,39 @@ pub fn Rotation.rotate_vector(self, v: Vec3<F64>) -> Vec3<F64> {
   claim identical(result.x, row_product(@matrix()[0], [v.x, v.y, v.z]))
   claim identical(result.y, row_product(@matrix()[1], [v.x, v.y, v.z]))
   claim identical(result.z, row_product(@matrix()[2], [v.x, v.y, v.z]))
+  claim if v.x.abs() <= 2.0 and v.y.abs() <= 2.0 and v.z.abs() <= 2.0 {
+    (result.length_squared() - v.length_squared()).abs() <= 1e-10
+  }
 
   [top, middle, bottom] = @matrix()
+  proof keeps_lengths(@matrix(), v.x, v.y, v.z)
   vec3(row_vector(top).dot(v), row_vector(middle).dot(v), row_vector(bottom).dot(v))
 }
 
 pub fn Rotation.rotate(self, direction: Direction) -> Direction {
-  normalize(@rotate_vector(direction.vector()))
+  claim never panics
+
+  turned = @rotate_vector(direction.vector())
+  prove direction.x.abs() <= 1.01 and direction.y.abs() <= 1.01 and direction.z.abs() <= 1.01
+  prove (turned.length_squared() - 1.0).abs() <= 1e-5
+  normalize(turned)
 }
 
 fn row_vector(row: [F64; 3]) -> Vec3<F64> { vec3(row[0], row[1], row[2]) }
 
-pub spec fn determinant(m: Matrix) -> F64 {
-  m[0][0] * (m[1][1] * m[2][2] - m[1][2] * m[2][1])
-    - m[0][1] * (m[1][0] * m[2][2] - m[1][2] * m[2][0])
-    + m[0][2] * (m[1][0] * m[2][1] - m[1][1] * m[2][0])
+proof fn two_circles(r: F64, s: F64, w: F64, x: F64, y: F64, z: F64) {
+  require is_on_circle(r, s), is_on_circle(w, x), is_on_circle(y, z)
+
+  claim can_rescale(r * w, r * x, s * y, s * z)
+
+  scaled_circle(r, w, x)
+  scaled_circle(s, y, z)
 }
 
-pub spec fn is_orthonormal(m: Matrix, tolerance: F64) -> Bool {
-  (row_product(m[0], m[0]) - 1.0).abs() <= tolerance
-    and (row_product(m[1], m[1]) - 1.0).abs() <= tolerance
-    and (row_product(m[2], m[2]) - 1.0).abs() <= tolerance
-    and row_product(m[0], m[1]).abs() <= tolerance
-    and row_product(m[0], m[2]).abs() <= tolerance
-    and row_product(m[1], m[2]).abs() <= tolerance
+internal spec fn can_rescale(w: F64, x: F64, y: F64, z: F64) -> Bool {
+  w.abs() <= 2.0
+    and x.abs() <= 2.0
+    and y.abs() <= 2.0
+    and z.abs() <= 2.0
+    and w * w + x * x + y * y + z * z >= 0.25
 }
-
-spec fn row_product(a: [F64; 3], b: [F64; 3]) -> F64 { a[0] * b[0] + a[1] * b[1] + a[2] * b[2] }
