@@ -13,6 +13,7 @@ pub fn cosine_and_sine(angle: F64) -> (F64, F64) {
   proved require 0.0 <= angle <= tau
 
   claim is_on_circle(result.0, result.1)
+  claim (result.0 * result.0 + result.1 * result.1 - 1.0).abs() <= 1e-12
 
   checked(angle.cos(), angle.sin())
 }

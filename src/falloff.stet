@@ -6,6 +6,7 @@
 // parts differ.
 
 import random { Rng }
+import ./circle { is_on_circle }
 import ./problems { FitProblem }
 
 // With t as the angle from the center, the miss is sin(t)^2 for an axis, cos(t)^2 in a girdle, and
@@ -36,19 +37,37 @@ pub fn Falloff.mean_height(self, rate: F64) -> F64 {
 // rejection sampling, from Kent, Ganeiber and Mardia, "A New Unified Approach for the Simulation of
 // a Wide Class of Directional Distributions" (2018).
 pub fn Falloff.draw_lengths(self, rate: F64, edit rng: Rng) -> (F64, F64) {
+  claim is_on_circle(result.0, result.1)
+
+  loop {
+    if @try_lengths(rate, edit rng) is some(lengths) { return lengths }
+  }
+}
+
+// Returns none if this try is rejected.
+fn Falloff.try_lengths(self, rate: F64, edit rng: Rng) -> (F64, F64)? {
+  claim if result is some((across, along)) { is_on_circle(across, along) }
+
   parts = F64(@across + @along)
 
   // Any positive width gives the right distribution. With this one, over 40% of tries are kept.
   width = F64(@along) + F64(@across) / (1.0 + 2.0 * rate / parts)
-  loop {
-    across = chi_squared(@across, edit rng) / (1.0 + 2.0 * rate / width)
-    along = chi_squared(@along, edit rng)
-    miss = across / (across + along)
-    ratio = (width + 2.0 * rate * miss) / parts
-    if rng.chance((parts / 2.0 * (1.0 - ratio + ratio.ln())).exp()) {
-      return (miss.sqrt(), (along / (across + along)).sqrt())
-    }
+  across = chi_squared(@across, edit rng) / (1.0 + 2.0 * rate / width)
+  (miss, hit) = try shares_of_sum(across, chi_squared(@along, edit rng))
+  ratio = (width + 2.0 * rate * miss) / parts
+  if not rng.chance((parts / 2.0 * (1.0 - ratio + ratio.ln())).exp()) { return none }
+  (miss.sqrt(), hit.sqrt())
+}
+
+// Returns none if the sum is too near 0, or too large, to divide by. The chance that a try's
+// squared length is either is under 1e-40.
+fn shares_of_sum(a: F64, b: F64) -> (F64, F64)? {
+  claim if result is some((p, q)) {
+    0.0 <= p <= 1.0001 and 0.0 <= q <= 1.0001 and (p + q - 1.0).abs() <= 1e-12
   }
+
+  if not (0.0 <= a <= 1e6 and 0.0 <= b <= 1e6 and a + b >= 1e-50) { return none }
+  (a / (a + b), b / (a + b))
 }
 
 fn chi_squared(degrees: Int, edit rng: Rng) -> F64 {
@@ -68,6 +87,7 @@ fn Falloff.mean_miss(self, rate: F64) -> F64 {
 // draws have the same mean. `preference` is how clearly the observations single out their center.
 pub fn Falloff.fit_rate(self, mean_miss: F64, preference: F64) -> F64 fails FitProblem {
   claim if mean_miss * preference <= 1e-28 { fails FitProblem.no_spread } else { succeeds }
+  claim if succeeds { 0.0 <= result <= 1e30 }
 
   // The weaker the preference, the more rounding moves the center, and that adds to the misses.
   if mean_miss * preference <= min_miss { fail :no_spread }

@@ -1,4 +1,5 @@
 import math
+import random
 
 test "a direction's mean miss agrees with the Langevin function" {
   concentration = each(0.1, 1.0, 10.0, 29.9, 30.0, 1e3)
@@ -17,3 +18,15 @@ test "a girdle's mean height agrees with the error function" {
   expected = math.pi.sqrt() / 2.0 * rate.sqrt().erf() / rate.sqrt()
   expect (Falloff.girdle.mean_height(rate) / expected).is_near(1.0, 1e-13)
 }
+
+test "over 40% of tries are kept, at any rate" {
+  falloff = each(Falloff.axis, :girdle, :rotation)
+  rate = each(0.0, 5e-324, 0.5, 3.0, 10.0, 100.0, 1e8, 2e30)
+  var rng = random.new(19)
+  tries = List.filled_by(5000, _ => falloff.try_lengths(rate, edit rng))
+  expect tries.count(lengths => lengths is not none) > 2000
+}
+
+expect shares_of_sum(1.0, 3.0) == (0.25, 0.75)
+expect shares_of_sum(1e-45, 0.0) == (1.0, 0.0)
+expect shares_of_sum(0.0, 0.0) is none

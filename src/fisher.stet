@@ -5,12 +5,13 @@ import random { Rng }
 import vectors { Vec3, vec3 }
 import ./direction { Direction, normalize }
 import ./falloff { Falloff, max_concentration, min_preference }
-import ./problems { FitProblem, InputProblem }
+import ./problems { FitProblem, InputProblem, math_is_inaccurate }
 import ./region { Fraction, Region }
 
 // The density is proportional to exp(concentration * cos(angle from the center)) inside `cone`, and
 // is 0 outside it.
 pub type Fisher { pub readonly cone: Region, pub readonly concentration: F64 }
+  claim 0.0 <= @concentration <= 1e30
 
 // A concentration of 0 is even, and a large one spreads draws by about 1 / sqrt(concentration)
 // radians each way. No draw is more than `max_angle` from the center.
@@ -28,7 +29,11 @@ pub fn Fisher.center(self) -> Direction { @cone.center }
 
 // Returns how far the density's logarithm falls from the center to the cone's edge. It falls in a
 // straight line with the depth that `Region.at` takes.
-fn Fisher.fall(self) -> F64 { @concentration * @cone.solid_angle() / (2.0 * pi) }
+fn Fisher.fall(self) -> F64 {
+  claim 0.0 <= result <= 3e30
+
+  @concentration * @cone.solid_angle() / (2.0 * pi)
+}
 
 // Below this fall, the density is even to within rounding.
 const negligible_fall = 1e-17
@@ -51,17 +56,40 @@ pub fn Fisher.log_density(self, direction: Direction) -> F64 {
 // Turns two evenly spread numbers of your own into a draw. `depth` is the fraction of all draws
 // that are nearer to the center, and `turn` is the fraction of a circle around it.
 pub fn Fisher.at(self, depth: Fraction, turn: Fraction) -> Direction {
+  claim never panics except [math_is_inaccurate]
   claim @cone.contains(result)
 
   fall = @fall()
   if fall < negligible_fall { return @cone.at(depth, turn) }
 
   // At a depth of 1, rounding can carry this past the edge, and even to infinity.
-  area_depth = -(depth * (-fall).expm1()).log1p() / fall
-  @cone.at(min(area_depth, 1.0), turn)
+  drop = min(fall_for_loss(depth * loss_from_fall(fall)), fall)
+  @cone.at(drop / fall, turn)
+}
+
+// Returns the fraction of a density that's lost when its logarithm falls this far.
+fn loss_from_fall(fall: F64) -> F64 {
+  proved require fall >= 0.0
+
+  claim 0.0 <= result <= 1.0
+
+  loss = -(-fall).expm1()
+  if not (0.0 <= loss <= 1.0) { math_is_inaccurate() }
+  loss
+}
+
+fn fall_for_loss(loss: F64) -> F64 {
+  proved require 0.0 <= loss <= 1.0
+
+  claim result >= 0.0
+
+  fall = -(-loss).log1p()
+  if not (fall >= 0.0) { math_is_inaccurate() }
+  fall
 }
 
 pub fn Fisher.draw(self, edit rng: Rng) -> Direction {
+  claim never panics except [math_is_inaccurate]
   claim @cone.contains(result)
 
   depth = rng.float()
@@ -69,6 +97,7 @@ pub fn Fisher.draw(self, edit rng: Rng) -> Direction {
 }
 
 pub fn Fisher.draws(self, edit rng: Rng, count: Size) -> List<Direction> {
+  claim never panics except [math_is_inaccurate]
   claim result.size == count
   claim every direction in result { @cone.contains(direction) }
 

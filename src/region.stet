@@ -2,8 +2,9 @@
 
 import math { pi }
 import random { Rng }
+import ./circle { cosine_and_sine, is_on_circle }
 import ./direction { Direction }
-import ./problems { InputProblem }
+import ./problems { InputProblem, math_is_inaccurate }
 
 pub type Fraction = F64 where 0.0 <= it <= 1.0
 
@@ -23,26 +24,32 @@ pub type Region {
   shares: Shares,
   // This is the draw of last resort, for a cone that's narrower than a rounding error.
   member: Direction,
-} where min_angle <= center.angle_to(member) <= max_angle
+}
+  claim @min_angle <= @center.angle_to(@member) <= @max_angle
 
 // The fractions of the sphere's area that are nearer to the center than a region, within it, and
 // beyond it. They add up to 1, but each is kept, since a subtraction would lose a small one.
 type Shares { nearer: F64, within: F64, beyond: F64 }
+  claim @nearer >= 0.0 and @within >= 0.0 and @beyond >= 0.0
+  claim (@nearer + @within + @beyond - 1.0).abs() <= 1e-9
 
 fn Shares.of_cone(max_angle: F64) -> Shares {
-  (cosine, sine) = ((max_angle / 2.0).cos(), (max_angle / 2.0).sin())
+  proved require 0.0 <= max_angle <= pi
+
+  (cosine, sine) = cosine_and_sine(max_angle / 2.0)
   Shares { nearer: 0.0, within: sine * sine, beyond: cosine * cosine }
 }
 
 fn Shares.of_band(min_angle: F64, max_angle: F64) -> Shares {
-  (inner_sine, inner_cosine) = ((min_angle / 2.0).sin(), (min_angle / 2.0).cos())
-  (outer_sine, outer_cosine) = ((max_angle / 2.0).sin(), (max_angle / 2.0).cos())
+  proved require 0.0 <= min_angle <= pi, 0.0 <= max_angle <= pi
+
+  (inner_cosine, inner_sine) = cosine_and_sine(min_angle / 2.0)
+  (outer_cosine, outer_sine) = cosine_and_sine(max_angle / 2.0)
   middle_sine = inner_sine * outer_cosine + inner_cosine * outer_sine
-  Shares {
-    nearer: inner_sine * inner_sine,
-    within: middle_sine * ((max_angle - min_angle) / 2.0).sin(),
-    beyond: outer_cosine * outer_cosine,
-  }
+  (nearer, beyond) = (inner_sine * inner_sine, outer_cosine * outer_cosine)
+  within = middle_sine * ((max_angle - min_angle) / 2.0).sin()
+  if not (within > 0.0 and (nearer + within + beyond).is_near(1.0, 1e-12)) { math_is_inaccurate() }
+  Shares { nearer, within, beyond }
 }
 
 // Returns the whole sphere, with +z as its center.
@@ -54,6 +61,7 @@ internal fn Region.sphere_around(center: Direction) -> Region {
 
 // Returns the directions within `max_angle` of `center`, so pi / 2 gives a hemisphere.
 pub fn Region.cone(center: Direction, max_angle: F64) -> Region fails InputProblem {
+  claim never panics except [math_is_inaccurate]
   claim succeeds == (0.0 <= max_angle <= pi)
   claim if succeeds { result.has_limits(center, 0.0, max_angle) }
 
@@ -63,6 +71,7 @@ pub fn Region.cone(center: Direction, max_angle: F64) -> Region fails InputProbl
 
 // Returns the directions between two angles from `pole`. Its equator is at pi / 2.
 pub fn Region.band(pole: Direction, min_angle: F64, max_angle: F64) -> Region fails InputProblem {
+  claim never panics except [math_is_inaccurate]
   claim succeeds
     == (0.0 <= min_angle <= pi and 0.0 <= max_angle <= pi and max_angle - min_angle >= 1e-12)
   claim if succeeds { result.has_limits(pole, min_angle, max_angle) }
@@ -70,8 +79,11 @@ pub fn Region.band(pole: Direction, min_angle: F64, max_angle: F64) -> Region fa
   if not (0.0 <= min_angle <= pi and 0.0 <= max_angle <= pi) { fail :angle_out_of_range }
   if max_angle - min_angle < min_band_width { fail :band_too_thin }
 
-  middle = (min_angle + max_angle) / 2.0
-  member = pole.tilted(middle.cos(), middle.sin(), 0.0)
+  (cosine, sine) = cosine_and_sine((min_angle + max_angle) / 2.0)
+  member = pole.tilted(cosine, sine, 0.0)
+
+  // The middle is 5e-13 radians or more from each edge, which is hundreds of rounding errors.
+  if not (min_angle <= pole.angle_to(member) <= max_angle) { math_is_inaccurate() }
   Region {
     center: pole,
     min_angle,
@@ -94,7 +106,11 @@ pub fn Region.contains(self, direction: Direction) -> Bool {
 }
 
 // Returns the region's area on the unit sphere, in steradians.
-pub fn Region.solid_angle(self) -> F64 { 4.0 * pi * @shares.within }
+pub fn Region.solid_angle(self) -> F64 {
+  claim 0.0 <= result <= 12.6
+
+  4.0 * pi * @shares.within
+}
 
 // Returns the probability per steradian. It's infinite inside a cone that has no area.
 pub fn Region.density(self, direction: Direction) -> F64 {
@@ -104,6 +120,7 @@ pub fn Region.density(self, direction: Direction) -> F64 {
 // Turns two evenly spread numbers of your own into a draw. `depth` is the fraction of the region
 // that's nearer to the center, and `turn` is the fraction of a circle around it.
 pub fn Region.at(self, depth: Fraction, turn: Fraction) -> Direction {
+  claim never panics except [math_is_inaccurate]
   claim @contains(result)
 
   for pull in pulls {
@@ -115,13 +132,31 @@ pub fn Region.at(self, depth: Fraction, turn: Fraction) -> Direction {
 }
 
 fn Region.at_before_rounding_check(self, depth: F64, turn: F64) -> Direction {
+  proved require 0.0 <= depth <= 1.0, 0.0 <= turn <= 1.0
+
   // These are the squared sine and cosine of half the angle from the center.
   nearer = @shares.nearer + depth * @shares.within
   beyond = @shares.beyond + (1.0 - depth) * @shares.within
+  prove @shares.nearer <= 1.01 and @shares.within <= 1.01 and @shares.beyond <= 1.01
+  proof doubled_angle(nearer, beyond)
   @center.tilted(beyond - nearer, 2.0 * (nearer * beyond).sqrt(), turn)
 }
 
+proof fn doubled_angle(nearer: F64, beyond: F64) {
+  require nearer >= 0.0, beyond >= 0.0, (nearer + beyond - 1.0).abs() <= 1e-8
+
+  claim is_on_circle(beyond - nearer, 2.0 * (nearer * beyond).sqrt())
+
+  prove nearer <= 1.0001 and beyond <= 1.0001
+
+  (cosine, sine) = (beyond - nearer, 2.0 * (nearer * beyond).sqrt())
+  prove ((nearer + beyond) * (nearer + beyond) - 1.0).abs() <= 1e-7
+  prove (cosine * cosine + sine * sine - (nearer + beyond) * (nearer + beyond)).abs() <= 1e-9
+  prove (cosine * cosine + sine * sine - 1.0).abs() <= 1e-6
+}
+
 pub fn Region.draw(self, edit rng: Rng) -> Direction {
+  claim never panics except [math_is_inaccurate]
   claim @contains(result)
 
   depth = rng.float()
@@ -129,6 +164,7 @@ pub fn Region.draw(self, edit rng: Rng) -> Direction {
 }
 
 pub fn Region.draws(self, edit rng: Rng, count: Size) -> List<Direction> {
+  claim never panics except [math_is_inaccurate]
   claim result.size == count
   claim every direction in result { @contains(direction) }
 

@@ -104,6 +104,10 @@ pub fn Rotation.even_at(share: Fraction, first_turn: Fraction, second_turn: Frac
 
 // Returns a rotation about `axis`, given the cosine and sine of half its angle.
 internal fn from_half_angle(axis: Direction, cosine: F64, sine: F64) -> Rotation {
+  proved require is_on_circle(cosine, sine)
+
+  claim never panics
+
   rescale(cosine, sine * axis.x, sine * axis.y, sine * axis.z)
 }
 

@@ -4,7 +4,7 @@ import math { pi }
 import random { Rng }
 import ./direction { Direction }
 import ./falloff { Falloff, max_concentration }
-import ./problems { FitProblem, InputProblem }
+import ./problems { FitProblem, InputProblem, math_is_inaccurate }
 import ./rotation { Rotation, from_half_angle, rescale }
 import ./scatter { find_center }
 
@@ -50,6 +50,8 @@ fn miss(center: Rotation, turn: Rotation) -> F64 {
 }
 
 pub fn RotationFisher.draw(self, edit rng: Rng) -> Rotation {
+  claim never panics except [math_is_inaccurate]
+
   (sine, cosine) = Falloff.rotation.draw_lengths(2.0 * @concentration, edit rng)
   @center.then(from_half_angle(draw_direction(edit rng), cosine, sine))
 }
@@ -61,6 +63,7 @@ fn draw_direction(edit rng: Rng) -> Direction {
 }
 
 pub fn RotationFisher.draws(self, edit rng: Rng, count: Size) -> List<Rotation> {
+  claim never panics except [math_is_inaccurate]
   claim result.size == count
 
   List.filled_by(count, _ => @draw(edit rng))

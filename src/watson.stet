@@ -6,7 +6,7 @@ import vectors { vec3 }
 import ./axis { Axis }
 import ./direction { Direction, normalize }
 import ./falloff { Falloff, max_concentration }
-import ./problems { FitProblem, InputProblem }
+import ./problems { FitProblem, InputProblem, math_is_inaccurate }
 import ./scatter { End, find_center }
 
 // The density is proportional to exp(concentration * cos(angle from the center)^2).
@@ -53,12 +53,15 @@ fn axis_miss(center: Axis, axis: Axis) -> F64 {
 fn girdle_miss(pole: Axis, axis: Axis) -> F64 { pole.direction.dot(axis.direction).powi(2) }
 
 pub fn Watson.draw(self, edit rng: Rng) -> Axis {
+  claim never panics except [math_is_inaccurate]
+
   (across, along) = falloff_for(@concentration).draw_lengths(@concentration.abs(), edit rng)
   (cosine, sine) = if @concentration < 0.0 { (across, along) } else { (along, across) }
   Axis.along(@center.direction.tilted(cosine, sine, rng.float()))
 }
 
 pub fn Watson.draws(self, edit rng: Rng, count: Size) -> List<Axis> {
+  claim never panics except [math_is_inaccurate]
   claim result.size == count
 
   List.filled_by(count, _ => @draw(edit rng))
