@@ -3,6 +3,8 @@
 
 pub module
 
+must only panic explicitly
+
 import ./src/axis
 import ./src/direction
 import ./src/fisher

@@ -54,8 +54,8 @@ pub fn Direction.plus_z() -> Direction { Direction { x: 0.0, y: 0.0, z: 1.0 } }
 
 // Scales a vector whose length is already near 1.
 internal fn normalize(v: Vec3<F64>) -> Direction {
-  require v.x.abs() <= 2.0, v.y.abs() <= 2.0, v.z.abs() <= 2.0
-  require v.x * v.x + v.y * v.y + v.z * v.z >= 0.25
+  proved require v.x.abs() <= 2.0, v.y.abs() <= 2.0, v.z.abs() <= 2.0
+  proved require v.x * v.x + v.y * v.y + v.z * v.z >= 0.25
 
   length = (v.x * v.x + v.y * v.y + v.z * v.z).sqrt()
   Direction { x: v.x / length, y: v.y / length, z: v.z / length }

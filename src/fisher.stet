@@ -3,7 +3,7 @@
 import math { ExactSum, pi }
 import random { Rng }
 import vectors { Vec3, vec3 }
-import ./direction { Direction, normalize }
+import ./direction { Direction, can_be_normalized, normalize }
 import ./falloff { Falloff, max_concentration, min_preference }
 import ./problems { FitProblem, InputProblem, math_is_inaccurate }
 import ./region { Fraction, Region }
@@ -17,6 +17,7 @@ pub type Fisher { pub readonly cone: Region, pub readonly concentration: F64 }
 // radians each way. No draw is more than `max_angle` from the center.
 pub fn Fisher.new(center: Direction, concentration: F64, max_angle: F64 = pi) -> Fisher
     fails InputProblem {
+  claim never panics except [math_is_inaccurate]
   claim succeeds == (0.0 <= concentration <= 1e30 and 0.0 <= max_angle <= pi)
   claim if succeeds { result.cone.has_limits(center, 0.0, max_angle) }
   claim if succeeds { result.concentration == concentration }
@@ -106,32 +107,43 @@ pub fn Fisher.draws(self, edit rng: Rng, count: Size) -> List<Direction> {
 
 // Returns the cluster that makes the observations likeliest, over the whole sphere.
 pub fn Fisher.fit(observations: [Direction]) -> Fisher fails FitProblem {
+  claim never panics except [math_is_inaccurate]
+  claim terminates
+
   // The limits are written out, so that changing the code's constants breaks the proof.
+  spec average = mean_vector(observations)
   claim if observations.is_empty() {
     fails FitProblem.no_observations
-  } else if mean_vector(observations).length() <= 1e-12 {
+  } else if average.length() <= 1e-12 {
     fails FitProblem.no_preferred_direction
-  } else if spread(observations) * mean_vector(observations).length() <= 1e-28 {
-    fails FitProblem.no_spread
   } else {
-    succeeds and result.cone.has_limits(mean_direction(observations), 0.0, pi)
+    is_bounded(average)
+      and if mean_miss(observations, direction_of(average)) * average.length() <= 1e-28 {
+        fails FitProblem.no_spread
+      } else {
+        succeeds and result.cone.has_limits(direction_of(average), 0.0, pi)
+      }
   }
 
   if observations.is_empty() { fail :no_observations }
   mean = mean_vector(observations)
+  if not is_bounded(mean) { math_is_inaccurate() }
   preference = mean.length()
   if preference <= min_preference { fail :no_preferred_direction }
-  center = normalize(mean / preference)
+  center = direction_of(mean)
   rate = Falloff.direction.fit_rate(mean_miss(observations, center), preference)
   Fisher { cone: Region.sphere_around(center), concentration: rate / 2.0 }
 }
 
-spec fn mean_direction(observations: [Direction]) -> Direction {
-  normalize(mean_vector(observations) / mean_vector(observations).length())
+fn is_bounded(mean: Vec3<F64>) -> Bool {
+  mean.x.abs() <= 1.01 and mean.y.abs() <= 1.01 and mean.z.abs() <= 1.01
 }
 
-spec fn spread(observations: [Direction]) -> F64 {
-  mean_miss(observations, mean_direction(observations))
+fn direction_of(mean: Vec3<F64>) -> Direction {
+  proved require is_bounded(mean), mean.length() > 1e-12
+
+  proof can_be_normalized(mean / mean.length())
+  normalize(mean / mean.length())
 }
 
 // This is also (1 - the mean's length) / 2, but that loses a tight cluster's digits.

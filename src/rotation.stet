@@ -63,6 +63,25 @@ pub fn Rotation.from_matrix(matrix: Matrix) -> Rotation fails InputProblem {
   if not errors.all(error => error.abs() <= matrix_tolerance) { fail :stretches }
   if a.dot(b.cross(c)) < 0.0 { fail :mirrors }
 
+  prove is_small(a) and is_small(b) and is_small(c)
+  [w, x, y, z] = unscaled_quaternion(a, b, c)
+  Rotation.from_quaternion(w, x, y, z)
+}
+
+spec fn is_small(v: Vec3<F64>) -> Bool {
+  v.x.abs() <= 2.0 and v.y.abs() <= 2.0 and v.z.abs() <= 2.0
+}
+
+// Returns a multiple of the quaternion of the rotation whose matrix has these rows.
+fn unscaled_quaternion(a: Vec3<F64>, b: Vec3<F64>, c: Vec3<F64>) -> [F64; 4] {
+  proved require is_small(a), is_small(b), is_small(c)
+
+  claim result[0].is_finite()
+    and result[1].is_finite()
+    and result[2].is_finite()
+    and result[3].is_finite()
+  claim result[0] != 0.0 or result[1] != 0.0 or result[2] != 0.0 or result[3] != 0.0
+
   // Each of these is the quaternion times four times one of its own parts, which may be near 0. The
   // largest is the most accurate.
   multiples = [
@@ -71,13 +90,11 @@ pub fn Rotation.from_matrix(matrix: Matrix) -> Rotation fails InputProblem {
     [a.z - c.x, a.y + b.x, 1.0 - a.x + b.y - c.z, b.z + c.y],
     [b.x - a.y, a.z + c.x, b.z + c.y, 1.0 - a.x - b.y + c.z],
   ]
-  var largest = 0
-  for i in 1..4 {
-    if multiples[i][i] > multiples[largest][largest] { largest = i }
-  }
-
-  [w, x, y, z] = multiples[largest]
-  Rotation.from_quaternion(w, x, y, z)
+  (w, x, y, z) = (multiples[0][0], multiples[1][1], multiples[2][2], multiples[3][3])
+  prove w + x + y + z >= 3.9
+  if w >= x and w >= y and w >= z { return multiples[0] }
+  if x >= y and x >= z { return multiples[1] }
+  if y >= z { multiples[2] } else { multiples[3] }
 }
 
 pub fn Rotation.about(axis: Direction, angle: F64) -> Rotation fails InputProblem {
@@ -113,8 +130,7 @@ internal fn from_half_angle(axis: Direction, cosine: F64, sine: F64) -> Rotation
 
 // Scales a quaternion whose length is already near 1.
 internal fn rescale(w: F64, x: F64, y: F64, z: F64) -> Rotation {
-  require w.abs() <= 2.0, x.abs() <= 2.0, y.abs() <= 2.0, z.abs() <= 2.0
-  require w * w + x * x + y * y + z * z >= 0.25
+  proved require can_rescale(w, x, y, z)
 
   length = (w * w + x * x + y * y + z * z).sqrt()
   Rotation { w: w / length, x: x / length, y: y / length, z: z / length }

@@ -4,13 +4,14 @@ import math { pi }
 import random { Rng }
 import vectors { vec3 }
 import ./axis { Axis }
-import ./direction { Direction, normalize }
+import ./direction { Direction, can_be_normalized, normalize }
 import ./falloff { Falloff, max_concentration }
 import ./problems { FitProblem, InputProblem, math_is_inaccurate }
-import ./scatter { End, find_center }
+import ./scatter { End, find_center, line_is_not_unit }
 
 // The density is proportional to exp(concentration * cos(angle from the center)^2).
 pub type Watson { pub readonly center: Axis, pub readonly concentration: F64, log_peak: F64 }
+  claim -1e30 <= @concentration <= 1e30
 
 // A positive concentration gathers axes around `center`. A negative one gathers them in a girdle,
 // along the plane at right angles to it. A large one spreads draws by about
@@ -29,6 +30,8 @@ pub fn Watson.new(center: Axis, concentration: F64) -> Watson fails InputProblem
 pub fn Watson.even() -> Watson { build(Axis.along(Direction.plus_z()), 0.0) }
 
 fn build(center: Axis, concentration: F64) -> Watson {
+  proved require -1e30 <= concentration <= 1e30
+
   mean_height = falloff_for(concentration).mean_height(concentration.abs())
   Watson { center, concentration, log_peak: -(2.0 * pi * mean_height).ln() }
 }
@@ -69,6 +72,11 @@ pub fn Watson.draws(self, edit rng: Rng, count: Size) -> List<Axis> {
 
 // Returns the cluster that makes the observations likeliest. Its concentration is positive.
 pub fn Watson.fit_cluster(observations: [Axis]) -> Watson fails FitProblem {
+  claim never panics except [line_is_not_unit]
+  claim terminates
+  claim (fails FitProblem.no_observations) == observations.is_empty()
+  claim if succeeds { result.concentration >= 0.0 }
+
   (center, preference) = fit_center(observations, :nearest)
   miss = math.sum_of(observations, seen => axis_miss(center, seen)) / F64(observations.size)
   build(center, Falloff.axis.fit_rate(miss, preference))
@@ -77,6 +85,11 @@ pub fn Watson.fit_cluster(observations: [Axis]) -> Watson fails FitProblem {
 // Returns the girdle that makes the observations likeliest. Its center is the pole of their plane,
 // and its concentration is negative.
 pub fn Watson.fit_girdle(observations: [Axis]) -> Watson fails FitProblem {
+  claim never panics except [line_is_not_unit]
+  claim terminates
+  claim (fails FitProblem.no_observations) == observations.is_empty()
+  claim if succeeds { result.concentration <= 0.0 }
+
   (pole, preference) = fit_center(observations, :farthest)
   miss = math.sum_of(observations, seen => girdle_miss(pole, seen)) / F64(observations.size)
   build(pole, -Falloff.girdle.fit_rate(miss, preference))
@@ -86,5 +99,7 @@ fn fit_center(observations: [Axis], end: End) -> (Axis, F64) fails FitProblem {
   found =
     find_center(observations, end, seen => [seen.direction.x, seen.direction.y, seen.direction.z])
   [x, y, z] = found.line
+  if not vec3(x, y, z).length_squared().is_near(1.0, 1e-9) { line_is_not_unit() }
+  proof can_be_normalized(vec3(x, y, z))
   (Axis.along(normalize(vec3(x, y, z))), found.preference)
 }
