@@ -25,6 +25,11 @@ fn cancel_out(observations: [Direction]) -> Bool {
   false
 }
 
+fn axes_cancel_out(observations: [Axis]) -> Bool {
+  _ = Watson.fit_cluster(observations) catch problem { return problem is :no_preferred_direction }
+  false
+}
+
 fn main() {
   var rng = random.new(1)
   center = Direction(2.0, -3.0, 6.0)
@@ -44,6 +49,10 @@ fn main() {
   confirm_fit("axes", cluster.center.angle_to(axis), cluster.concentration / 4.0)
   girdle = Watson.fit_girdle(Watson(axis, -4.0).draws(edit rng, count))
   confirm_fit("a girdle", girdle.center.angle_to(axis), girdle.concentration / -4.0)
+
+  // In this order, a plain sum's rounding would pile up into a preference.
+  crossed = List.filled(count / 2, axis) + List.filled(count / 2, Axis(3.0, 2.0, 0.0))
+  confirm("axes at right angles", axes_cancel_out(crossed))
 
   turn = Rotation.about(center, 2.0)
   turns = RotationFisher.fit(RotationFisher(turn, 4.0).draws(edit rng, count))
