@@ -56,6 +56,9 @@ pub fn has_repeats(values: [F64]) -> Bool {
   any i in 1..sorted.size { sorted[i] - sorted[i - 1] < 1e-7 }
 }
 
+// Small whole numbers often give copies, opposites and ties, and look like no bell curve.
+pub type Part = Int where -2 <= it <= 2
+
 test "the check tells a wrong density from the right one" {
   values = List.filled_by(4000, i => (F64(i) + 0.5) / 4000.0)
   expect is_even(values, 0.0, 1.0)

@@ -1,4 +1,5 @@
 import math { pi }
+import random
 
 test "a vector of any size keeps its direction" {
   size = each(5e-324, 1e-200, 1.0, 1e200, 4e307)
@@ -30,4 +31,25 @@ test "an angle keeps its digits near 0 and pi" {
   expect Direction.plus_z().angle_to(direction).is_near(angle, 1e-15 * angle)
   expect Direction.plus_z().dot(direction).is_near(angle.cos(), 1e-15)
   expect direction.angle_to(direction.opposite()) == pi
+}
+
+// The proofs that draws are inside their cone all measure by `angle_to`.
+test "an angle from any direction agrees with the cross and dot products" (seed: u32) {
+  var rng = random.new(seed)
+  from = Direction(rng.normal(), rng.normal(), rng.normal())
+  for step in [0.0, 1e-16, 1e-12, 1e-8, 1e-3, 1.0, 100.0] {
+    v = from.vector() + vec3(rng.normal(), rng.normal(), rng.normal()) * step
+    for to in [Direction(v.x, v.y, v.z), Direction(-v.x, -v.y, -v.z)] {
+      expected = from.vector().cross(to.vector()).length().atan2(from.vector().dot(to.vector()))
+      expect from.angle_to(to).is_near(expected, 2e-15)
+      expect 0.0 <= from.angle_to(to) <= pi
+    }
+  }
+}
+
+test "a huge angle still gives its direction" {
+  // This is the well-known sine and cosine of 1e22.
+  (sine, cosine) = (-0.8522008497671888, 0.523214785395139)
+  expected = Direction(sine * cosine, sine * sine, cosine)
+  expect Direction.from_angles(1e22, 1e22).angle_to(expected) < 1e-15
 }

@@ -1,4 +1,4 @@
-import ./checks { azimuth, circle_length, follows, goes_evenly_around }
+import ./checks { Part, azimuth, circle_length, follows, goes_evenly_around }
 
 test "the density is the textbook's" {
   concentration = each(1e-9, 0.5, 3.0, 200.0)
@@ -116,6 +116,32 @@ test "no nearby cluster is likelier than the fitted one" (seed: u32, extra: u8) 
     Fisher(moved, fitted.concentration),
   ] {
     expect math.sum_of(observations, seen => rival.log_density(seen)) < best
+  }
+}
+
+test "no cluster anywhere is likelier than the fit of odd directions" (
+  rows: List<[Part; 3]>,
+  seed: u32,
+) {
+  var rng = random.new(seed)
+  observations = rows
+    .filter(row => row != [0, 0, 0])
+    .map(row => Direction(F64(row[0]), F64(row[1]), F64(row[2])))
+
+  // If they cancel out, nothing is likelier than an even spread.
+  fitted = Fisher.fit(observations) catch problem {
+    if problem is not :no_preferred_direction {
+      expect observations.all(seen => seen == observations[0])
+      return
+    }
+
+    Fisher(Direction.plus_z(), 0.0)
+  }
+
+  best = math.sum_of(observations, seen => fitted.log_density(seen))
+  for center in Region.sphere().draws(edit rng, 10) + [fitted.center()] {
+    rival = Fisher(center, 30.0 * rng.float().powi(4))
+    expect math.sum_of(observations, seen => rival.log_density(seen)) <= best + 1e-9
   }
 }
 

@@ -85,6 +85,20 @@ test "a thin band can be anywhere, and gives as many draws as asked" (seed: u32,
   expect draws.all(draw => high.cos() - 1e-14 <= pole.dot(draw) <= low.cos() + 1e-14)
 }
 
+test "draws fill the thinnest band, and aren't just moved to its middle" {
+  low = each(0.0, 1.0, 3.0)
+  var rng = random.new(20)
+  pole = Direction(2.0, -3.0, 6.0)
+  high = low + 1.001e-12
+  band = Region.band(pole, low, high)
+  draws = band.draws(edit rng, 4000)
+  expect goes_evenly_around(pole.vector(), draws.map(draw => draw.vector()))
+
+  depths = draws.map(draw => pole.angle_to(draw) - low)
+  density = band.density(draws[0])
+  expect follows(depths, 0.0, high - low, depth => density * circle_length(low + depth))
+}
+
 test "known areas and densities" {
   up = Direction.plus_z()
   expect Region.sphere().solid_angle() == 4.0 * pi

@@ -55,6 +55,7 @@ test "a quaternion of any size and sign gives its rotation" {
 
 expect Rotation.from_quaternion(0.0, 0.0, 0.0, 0.0) fails :zero_length
 expect Rotation.from_quaternion(1.0, 0.0, F64.nan(), 0.0) fails :not_finite
+expect Rotation.about(Direction.plus_z(), 2e22).w.is_near(0.523214785395139, 1e-15)
 expect Rotation.about(Direction.plus_z(), F64.infinity()) fails :not_finite
 expect "{Rotation.identity()}" == "(w: 1, x: 0, y: 0, z: 0)"
 

@@ -1,4 +1,4 @@
-import ./checks { follows, goes_evenly_around, has_repeats, is_even, is_even_throughout }
+import ./checks { Part, follows, goes_evenly_around, has_repeats, is_even, is_even_throughout }
 
 fn about_z(angle: F64) -> Rotation {
   Rotation.about(Direction.plus_z(), angle) catch _ { panic("the angle is finite") }
@@ -11,6 +11,8 @@ test "even rotations take any direction evenly over the sphere" {
   line = each(Direction.plus_z(), Direction(0.0, 1.0, 0.0))
   expect is_even(draws.map(draw => draw.rotate(start).dot(line)), -1.0, 1.0)
 }
+
+expect RotationFisher.even().density(about_z(1.0)).is_near(1.0 / (8.0 * pi * pi), 1e-16)
 
 test "the peak density agrees with Bessel functions" {
   // These are exp(-k) * (I0(k) - I1(k)), worked out separately to 60 digits.
@@ -104,6 +106,25 @@ test "no nearby cluster is likelier than the fitted one" (seed: u32, extra: u8) 
     RotationFisher(fitted.center.then(nudge), fitted.concentration),
   ] {
     expect math.sum_of(observations, seen => rival.log_density(seen)) < best
+  }
+}
+
+test "no cluster anywhere is likelier than the fit of odd rotations" (
+  rows: List<[Part; 4]>,
+  seed: u32,
+) {
+  var rng = random.new(seed)
+  odd = rows.filter(row => row != [0, 0, 0, 0]).map(row => {
+    Rotation.from_quaternion(F64(row[0]), F64(row[1]), F64(row[2]), F64(row[3]))
+  })
+
+  // Two random rotations break any tie, so the fit has to succeed.
+  observations = odd + RotationFisher.even().draws(edit rng, 2)
+  fitted = RotationFisher.fit(observations)
+  best = math.sum_of(observations, seen => fitted.log_density(seen))
+  for center in RotationFisher.even().draws(edit rng, 10) + [fitted.center] {
+    rival = RotationFisher(center, fitted.concentration * 2.0 * rng.float())
+    expect math.sum_of(observations, seen => rival.log_density(seen)) <= best + 1e-9
   }
 }
 

@@ -1,5 +1,5 @@
-// Small whole numbers often give tied eigenvalues and zeros.
-type Part = Int where -2 <= it <= 2
+import random
+import ./checks { Part }
 
 test "the eigenvectors are at right angles, and the matrix only scales them" (
   first: [Part; 4],
@@ -15,4 +15,14 @@ test "the eigenvectors are at right angles, and the matrix only scales them" (
       expect math.dot(original[j], lines[i]).is_near(matrix[i][i] * lines[i][j], 1e-13)
     }
   }
+}
+
+// A fit panics if this is false.
+test "the eigenvectors have unit length, however tiny some parts are" (seed: u32, extra: u8) {
+  var rng = random.new(seed)
+  sizes = [0.0, 5e-324, 1e-160, 1e-16, 1e-8, 1.0, -1.0]
+  rows =
+    List.filled_by(1 + Int(extra) % 5, _ => List.filled_by(4, _ => sizes[rng.below(sizes.size)]))
+  var matrix = scatter_matrix(rows, row => [row[0], row[1], row[2], row[3]])
+  expect diagonalize(edit matrix).all(line => math.dot(line, line).is_near(1.0, 1e-14))
 }

@@ -1,4 +1,4 @@
-import ./checks { azimuth, circle_length, follows, goes_evenly_around, has_repeats, is_even }
+import ./checks { Part, azimuth, circle_length, follows, goes_evenly_around, has_repeats, is_even }
 
 fn at_angle(angle: F64) -> Axis {
   Axis.along(Direction.from_angles(angle, 0.0) catch _ { panic("the angle is finite") })
@@ -15,7 +15,7 @@ test "even axes don't bunch along any line" {
 }
 
 test "the density has the textbook's shape" {
-  concentration = each(-40.0, -1.0, 0.5, 100.0)
+  concentration = each(-40.0, -1.0, -1e-9, 1e-9, 0.5, 100.0)
   cluster = Watson(at_angle(0.0), concentration)
   rise = cluster.log_density(at_angle(0.7)) - cluster.log_density(at_angle(pi / 2.0))
   expect rise.is_near(concentration * F64.cos(0.7).powi(2), 1e-12)
@@ -98,6 +98,24 @@ test "nothing nearby is likelier than the fit" (seed: u32, extra: u8, is_girdle:
     Watson(moved, fitted.concentration),
   ] {
     expect math.sum_of(observations, seen => rival.log_density(seen)) < best
+  }
+}
+
+test "nothing anywhere is likelier than the fit of odd axes" (
+  rows: List<[Part; 3]>,
+  seed: u32,
+  is_girdle: Bool,
+) {
+  var rng = random.new(seed)
+  odd = rows.filter(row => row != [0, 0, 0]).map(row => Axis(F64(row[0]), F64(row[1]), F64(row[2])))
+
+  // Three random axes break any tie, so the fit has to succeed.
+  observations = odd + Watson.even().draws(edit rng, 3)
+  fitted = fit(observations, is_girdle)
+  best = math.sum_of(observations, seen => fitted.log_density(seen))
+  for center in Watson.even().draws(edit rng, 10) + [fitted.center] {
+    rival = Watson(center, fitted.concentration * 2.0 * rng.float())
+    expect math.sum_of(observations, seen => rival.log_density(seen)) <= best + 1e-9
   }
 }
 
