@@ -3,7 +3,7 @@
 import math { ExactSum, pi }
 import random { Rng }
 import vectors { Vec3, vec3 }
-import ./direction { Direction, can_be_normalized, normalize }
+import ./direction { Direction, normalize }
 import ./falloff { Falloff, max_concentration, min_preference }
 import ./problems { FitProblem, InputProblem, math_is_inaccurate }
 import ./region { Fraction, Region }
@@ -142,7 +142,6 @@ fn is_bounded(mean: Vec3<F64>) -> Bool {
 fn direction_of(mean: Vec3<F64>) -> Direction {
   proved require is_bounded(mean), mean.length() > 1e-12
 
-  proof can_be_normalized(mean / mean.length())
   normalize(mean / mean.length())
 }
 

@@ -146,13 +146,6 @@ proof fn doubled_angle(nearer: F64, beyond: F64) {
   require nearer >= 0.0, beyond >= 0.0, (nearer + beyond - 1.0).abs() <= 1e-8
 
   claim is_on_circle(beyond - nearer, 2.0 * (nearer * beyond).sqrt())
-
-  prove nearer <= 1.0001 and beyond <= 1.0001
-
-  (cosine, sine) = (beyond - nearer, 2.0 * (nearer * beyond).sqrt())
-  prove ((nearer + beyond) * (nearer + beyond) - 1.0).abs() <= 1e-7
-  prove (cosine * cosine + sine * sine - (nearer + beyond) * (nearer + beyond)).abs() <= 1e-9
-  prove (cosine * cosine + sine * sine - 1.0).abs() <= 1e-6
 }
 
 pub fn Region.draw(self, edit rng: Rng) -> Direction {

@@ -220,9 +220,6 @@ proof fn two_circles(r: F64, s: F64, w: F64, x: F64, y: F64, z: F64) {
   require is_on_circle(r, s), is_on_circle(w, x), is_on_circle(y, z)
 
   claim can_rescale(r * w, r * x, s * y, s * z)
-
-  scaled_circle(r, w, x)
-  scaled_circle(s, y, z)
 }
 
 internal spec fn can_rescale(w: F64, x: F64, y: F64, z: F64) -> Bool {
