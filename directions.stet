@@ -3,6 +3,8 @@
 
 pub module
 
+// Importers prove again whatever a guard or a `proved require` depends on, and the proofs about
+// rounding are too long for that. So those only support claims, such as `claim never panics`.
 must only panic explicitly
 
 import ./src/axis

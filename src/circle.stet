@@ -10,8 +10,7 @@ pub spec fn is_on_circle(cosine: F64, sine: F64) -> Bool {
 }
 
 pub fn cosine_and_sine(angle: F64) -> (F64, F64) {
-  proved require 0.0 <= angle <= tau
-
+  claim never panics except [math_is_inaccurate]
   claim is_on_circle(result.0, result.1)
   claim (result.0 * result.0 + result.1 * result.1 - 1.0).abs() <= 1e-12
 
@@ -20,8 +19,7 @@ pub fn cosine_and_sine(angle: F64) -> (F64, F64) {
 
 // This is slower, and takes any finite angle.
 pub fn cosine_and_sine_full_range(angle: F64) -> (F64, F64) {
-  proved require angle.is_finite()
-
+  claim never panics except [math_is_inaccurate]
   claim is_on_circle(result.0, result.1)
 
   checked(angle.cos_full_range(), angle.sin_full_range())

@@ -6,7 +6,7 @@ import math { tau }
 import vectors { Vec3, vec3 }
 import ./circle { cosine_and_sine, is_on_circle, scaled_circle }
 import ./matrices { Matrix, is_orthonormal }
-import ./problems { InputProblem, math_is_inaccurate }
+import ./problems { InputProblem, length_is_far_off, math_is_inaccurate }
 
 pub type Direction { pub readonly x: F64, pub readonly y: F64, pub readonly z: F64 }
   claim (@x * @x + @y * @y + @z * @z - 1.0).abs() <= 1e-14
@@ -32,12 +32,11 @@ pub fn Direction.new(x: F64, y: F64, z: F64) -> Direction fails InputProblem {
 }
 
 internal fn ratio(part: F64, largest: F64) -> F64 {
-  proved require part.abs() <= largest, largest > 0.0, largest.is_finite()
+  spec is_usable = largest > 0.0 and largest.is_finite()
+  claim if is_usable and part.abs() <= largest { result.abs() <= 1.0 }
+  claim if is_usable and part.abs() == largest { result.abs() == 1.0 }
 
-  claim result.abs() <= 1.0
-  claim if part.abs() == largest { result.abs() == 1.0 }
-
-  prove if part == largest { part / largest == 1.0 }
+  prove if is_usable and part == largest { part / largest == 1.0 }
   part / largest
 }
 
@@ -55,11 +54,16 @@ pub fn Direction.plus_z() -> Direction { Direction { x: 0.0, y: 0.0, z: 1.0 } }
 
 // Scales a vector whose length is already near 1.
 internal fn normalize(v: Vec3<F64>) -> Direction {
-  proved require v.x.abs() <= 2.0, v.y.abs() <= 2.0, v.z.abs() <= 2.0
-  proved require v.x * v.x + v.y * v.y + v.z * v.z >= 0.25
-
+  if not can_normalize(v) { length_is_far_off() }
   length = (v.x * v.x + v.y * v.y + v.z * v.z).sqrt()
   Direction { x: v.x / length, y: v.y / length, z: v.z / length }
+}
+
+fn can_normalize(v: Vec3<F64>) -> Bool {
+  v.x.abs() <= 2.0
+    and v.y.abs() <= 2.0
+    and v.z.abs() <= 2.0
+    and v.x * v.x + v.y * v.y + v.z * v.z >= 0.25
 }
 
 pub fn Direction.vector(self) -> Vec3<F64> { vec3(@x, @y, @z) }
@@ -90,23 +94,32 @@ pub fn Direction.angle_to(self, other: Direction) -> F64 {
 }
 
 // Returns the direction at some angle from this one, given that angle's cosine and sine. `turn`
-// says how far around this one it lies, where 1 is a full circle.
-internal fn Direction.tilted(self, cosine: F64, sine: F64, turn: F64) -> Direction {
-  proved require is_on_circle(cosine, sine), 0.0 <= turn <= 1.0
+// says how far around this one it lies, where 1 is a full circle. It's inline so that each caller
+// can prove that it doesn't panic.
+internal inline fn Direction.tilted(self, cosine: F64, sine: F64, turn: F64) -> Direction {
+  moved = @tilted_vector(cosine, sine, turn)
+  prove if is_on_circle(cosine, sine) { can_normalize(moved) }
+  normalize(moved)
+}
 
+fn Direction.tilted_vector(self, cosine: F64, sine: F64, turn: F64) -> Vec3<F64> {
   claim never panics except [math_is_inaccurate]
+  claim if is_on_circle(cosine, sine) { can_normalize(result) }
 
   (first, second) = @perpendiculars()
   (along_first, along_second) = cosine_and_sine(tau * turn)
   (u, v) = (sine * along_first, sine * along_second)
   moved = @vector() * cosine + first * u + second * v
 
-  proof scaled_circle(sine, along_first, along_second)
-  prove (cosine * cosine + u * u + v * v - 1.0).abs() <= 1e-5
-  proof basis_keeps_lengths(@vector(), first, second, cosine, u, v)
-  prove (moved.length_squared() - 1.0).abs() <= 1e-4
-  proof can_be_normalized(moved)
-  normalize(moved)
+  prove if is_on_circle(cosine, sine) { can_normalize(moved) } by {
+    scaled_circle(sine, along_first, along_second)
+    prove (cosine * cosine + u * u + v * v - 1.0).abs() <= 1e-5
+    basis_keeps_lengths(@vector(), first, second, cosine, u, v)
+    prove (moved.length_squared() - 1.0).abs() <= 1e-4
+    can_be_normalized(moved)
+  }
+
+  moved
 }
 
 // Returns two unit vectors at right angles to this one and to each other. They're accurate at both

@@ -5,11 +5,10 @@ part of direction
 import vectors { Vec3, vec3 }
 import ./matrices { is_orthonormal, keeps_lengths }
 
-internal proof fn can_be_normalized(v: Vec3<F64>) {
+proof fn can_be_normalized(v: Vec3<F64>) {
   require (v.length_squared() - 1.0).abs() <= 1e-4
 
-  claim v.x.abs() <= 2.0 and v.y.abs() <= 2.0 and v.z.abs() <= 2.0
-  claim v.x * v.x + v.y * v.y + v.z * v.z >= 0.25
+  claim can_normalize(v)
 }
 
 proof fn level_has_no_angle(rise: F64, run: F64) {

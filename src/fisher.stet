@@ -5,7 +5,7 @@ import random { Rng }
 import vectors { Vec3, vec3 }
 import ./direction { Direction, normalize }
 import ./falloff { Falloff, max_concentration, min_preference }
-import ./problems { FitProblem, InputProblem, math_is_inaccurate }
+import ./problems { FitProblem, InputProblem, length_is_far_off, math_is_inaccurate }
 import ./region { Fraction, Region }
 
 // The density is proportional to exp(concentration * cos(angle from the center)) inside `cone`, and
@@ -70,8 +70,6 @@ pub fn Fisher.at(self, depth: Fraction, turn: Fraction) -> Direction {
 
 // Returns the fraction of a density that's lost when its logarithm falls this far.
 fn loss_from_fall(fall: F64) -> F64 {
-  proved require fall >= 0.0
-
   claim 0.0 <= result <= 1.0
 
   loss = -(-fall).expm1()
@@ -80,8 +78,6 @@ fn loss_from_fall(fall: F64) -> F64 {
 }
 
 fn fall_for_loss(loss: F64) -> F64 {
-  proved require 0.0 <= loss <= 1.0
-
   claim result >= 0.0
 
   fall = -(-loss).log1p()
@@ -107,7 +103,7 @@ pub fn Fisher.draws(self, edit rng: Rng, count: Size) -> List<Direction> {
 
 // Returns the cluster that makes the observations likeliest, over the whole sphere.
 pub fn Fisher.fit(observations: [Direction]) -> Fisher fails FitProblem {
-  claim never panics except [math_is_inaccurate]
+  claim never panics except [length_is_far_off, math_is_inaccurate]
   claim terminates
 
   // The limits are written out, so that changing the code's constants breaks the proof.
@@ -116,18 +112,14 @@ pub fn Fisher.fit(observations: [Direction]) -> Fisher fails FitProblem {
     fails FitProblem.no_observations
   } else if average.length() <= 1e-12 {
     fails FitProblem.no_preferred_direction
+  } else if mean_miss(observations, direction_of(average)) * average.length() <= 1e-28 {
+    fails FitProblem.no_spread
   } else {
-    is_bounded(average)
-      and if mean_miss(observations, direction_of(average)) * average.length() <= 1e-28 {
-        fails FitProblem.no_spread
-      } else {
-        succeeds and result.cone.has_limits(direction_of(average), 0.0, pi)
-      }
+    succeeds and result.cone.has_limits(direction_of(average), 0.0, pi)
   }
 
   if observations.is_empty() { fail :no_observations }
   mean = mean_vector(observations)
-  if not is_bounded(mean) { math_is_inaccurate() }
   preference = mean.length()
   if preference <= min_preference { fail :no_preferred_direction }
   center = direction_of(mean)
@@ -135,15 +127,7 @@ pub fn Fisher.fit(observations: [Direction]) -> Fisher fails FitProblem {
   Fisher { cone: Region.sphere_around(center), concentration: rate / 2.0 }
 }
 
-fn is_bounded(mean: Vec3<F64>) -> Bool {
-  mean.x.abs() <= 1.01 and mean.y.abs() <= 1.01 and mean.z.abs() <= 1.01
-}
-
-fn direction_of(mean: Vec3<F64>) -> Direction {
-  proved require is_bounded(mean), mean.length() > 1e-12
-
-  normalize(mean / mean.length())
-}
+fn direction_of(mean: Vec3<F64>) -> Direction { normalize(mean / mean.length()) }
 
 // This is also (1 - the mean's length) / 2, but that loses a tight cluster's digits.
 fn mean_miss(observations: [Direction], center: Direction) -> F64 {

@@ -40,3 +40,8 @@ FitProblem is Shown {
 pub fn math_is_inaccurate() -> never {
   panic("std's math functions are as accurate as their documentation says")
 }
+
+// Only the fits' claims leave this possible, since their sums and eigenvectors have no proofs.
+pub fn length_is_far_off() -> never {
+  panic("a vector is near unit length before its last scaling")
+}

@@ -34,15 +34,11 @@ type Shares { nearer: F64, within: F64, beyond: F64 }
   claim (@nearer + @within + @beyond - 1.0).abs() <= 1e-9
 
 fn Shares.of_cone(max_angle: F64) -> Shares {
-  proved require 0.0 <= max_angle <= pi
-
   (cosine, sine) = cosine_and_sine(max_angle / 2.0)
   Shares { nearer: 0.0, within: sine * sine, beyond: cosine * cosine }
 }
 
 fn Shares.of_band(min_angle: F64, max_angle: F64) -> Shares {
-  proved require 0.0 <= min_angle <= pi, 0.0 <= max_angle <= pi
-
   (inner_cosine, inner_sine) = cosine_and_sine(min_angle / 2.0)
   (outer_cosine, outer_sine) = cosine_and_sine(max_angle / 2.0)
   middle_sine = inner_sine * outer_cosine + inner_cosine * outer_sine
@@ -80,6 +76,7 @@ pub fn Region.band(pole: Direction, min_angle: F64, max_angle: F64) -> Region fa
   if max_angle - min_angle < min_band_width { fail :band_too_thin }
 
   (cosine, sine) = cosine_and_sine((min_angle + max_angle) / 2.0)
+  prove is_on_circle(cosine, sine)
   member = pole.tilted(cosine, sine, 0.0)
 
   // The middle is 5e-13 radians or more from each edge, which is hundreds of rounding errors.
@@ -124,22 +121,27 @@ pub fn Region.at(self, depth: Fraction, turn: Fraction) -> Direction {
   claim @contains(result)
 
   for pull in pulls {
-    direction = @at_before_rounding_check(depth + (0.5 - depth) * pull, turn)
+    (cosine, sine) = @shares.angle_at(depth + (0.5 - depth) * pull)
+    prove is_on_circle(cosine, sine)
+    direction = @center.tilted(cosine, sine, turn)
     if @contains(direction) { return direction }
   }
 
   @member
 }
 
-fn Region.at_before_rounding_check(self, depth: F64, turn: F64) -> Direction {
-  proved require 0.0 <= depth <= 1.0, 0.0 <= turn <= 1.0
+// Returns the cosine and sine of the angle from the center at this depth.
+fn Shares.angle_at(self, depth: F64) -> (F64, F64) {
+  claim if 0.0 <= depth <= 1.0 { is_on_circle(result.0, result.1) }
 
-  // These are the squared sine and cosine of half the angle from the center.
-  nearer = @shares.nearer + depth * @shares.within
-  beyond = @shares.beyond + (1.0 - depth) * @shares.within
-  prove @shares.nearer <= 1.01 and @shares.within <= 1.01 and @shares.beyond <= 1.01
-  proof doubled_angle(nearer, beyond)
-  @center.tilted(beyond - nearer, 2.0 * (nearer * beyond).sqrt(), turn)
+  // These are the squared sine and cosine of half that angle.
+  nearer = @nearer + depth * @within
+  beyond = @beyond + (1.0 - depth) * @within
+  (cosine, sine) = (beyond - nearer, 2.0 * (nearer * beyond).sqrt())
+
+  prove @nearer <= 1.01 and @within <= 1.01 and @beyond <= 1.01
+  prove if 0.0 <= depth <= 1.0 { is_on_circle(cosine, sine) } by { doubled_angle(nearer, beyond) }
+  (cosine, sine)
 }
 
 proof fn doubled_angle(nearer: F64, beyond: F64) {

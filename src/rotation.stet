@@ -6,7 +6,7 @@ import vectors { Vec3, vec3, vec4 }
 import ./circle { cosine_and_sine, cosine_and_sine_full_range, is_on_circle, scaled_circle }
 import ./direction { Direction, normalize, ratio }
 import ./matrices { Matrix, columns, determinant, is_orthonormal, keeps_lengths, row_product }
-import ./problems { InputProblem, math_is_inaccurate }
+import ./problems { InputProblem, length_is_far_off, math_is_inaccurate }
 import ./region { Fraction }
 
 // A unit quaternion, whose real part is `w`. Negating all four parts gives the same rotation, so
@@ -74,13 +74,13 @@ spec fn is_small(v: Vec3<F64>) -> Bool {
 
 // Returns a multiple of the quaternion of the rotation whose matrix has these rows.
 fn unscaled_quaternion(a: Vec3<F64>, b: Vec3<F64>, c: Vec3<F64>) -> [F64; 4] {
-  proved require is_small(a), is_small(b), is_small(c)
-
-  claim result[0].is_finite()
-    and result[1].is_finite()
-    and result[2].is_finite()
-    and result[3].is_finite()
-  claim result[0] != 0.0 or result[1] != 0.0 or result[2] != 0.0 or result[3] != 0.0
+  claim if is_small(a) and is_small(b) and is_small(c) {
+    result[0].is_finite()
+      and result[1].is_finite()
+      and result[2].is_finite()
+      and result[3].is_finite()
+      and (result[0] != 0.0 or result[1] != 0.0 or result[2] != 0.0 or result[3] != 0.0)
+  }
 
   // Each of these is the quaternion times four times one of its own parts, which may be near 0. The
   // largest is the most accurate.
@@ -91,7 +91,7 @@ fn unscaled_quaternion(a: Vec3<F64>, b: Vec3<F64>, c: Vec3<F64>) -> [F64; 4] {
     [b.x - a.y, a.z + c.x, b.z + c.y, 1.0 - a.x - b.y + c.z],
   ]
   (w, x, y, z) = (multiples[0][0], multiples[1][1], multiples[2][2], multiples[3][3])
-  prove w + x + y + z >= 3.9
+  prove if is_small(a) and is_small(b) and is_small(c) { w + x + y + z >= 3.9 }
   if w >= x and w >= y and w >= z { return multiples[0] }
   if x >= y and x >= z { return multiples[1] }
   if y >= z { multiples[2] } else { multiples[3] }
@@ -103,6 +103,7 @@ pub fn Rotation.about(axis: Direction, angle: F64) -> Rotation fails InputProble
 
   if not angle.is_finite() { fail :not_finite }
   (cosine, sine) = cosine_and_sine_full_range(angle / 2.0)
+  prove is_on_circle(cosine, sine)
   from_half_angle(axis, cosine, sine)
 }
 
@@ -119,21 +120,34 @@ pub fn Rotation.even_at(share: Fraction, first_turn: Fraction, second_turn: Frac
   rescale(first * w, first * x, second * y, second * z)
 }
 
-// Returns a rotation about `axis`, given the cosine and sine of half its angle.
-internal fn from_half_angle(axis: Direction, cosine: F64, sine: F64) -> Rotation {
-  proved require is_on_circle(cosine, sine)
+// Returns a rotation about `axis`, given the cosine and sine of half its angle. It's inline so that
+// each caller can prove that it doesn't panic.
+internal inline fn from_half_angle(axis: Direction, cosine: F64, sine: F64) -> Rotation {
+  (w, x, y, z) = half_angle_quaternion(axis, cosine, sine)
+  prove if is_on_circle(cosine, sine) { can_rescale(w, x, y, z) }
+  rescale(w, x, y, z)
+}
 
+fn half_angle_quaternion(axis: Direction, cosine: F64, sine: F64) -> (F64, F64, F64, F64) {
   claim never panics
+  claim if is_on_circle(cosine, sine) { can_rescale(result.0, result.1, result.2, result.3) }
 
-  rescale(cosine, sine * axis.x, sine * axis.y, sine * axis.z)
+  (cosine, sine * axis.x, sine * axis.y, sine * axis.z)
 }
 
 // Scales a quaternion whose length is already near 1.
 internal fn rescale(w: F64, x: F64, y: F64, z: F64) -> Rotation {
-  proved require can_rescale(w, x, y, z)
-
+  if not can_rescale(w, x, y, z) { length_is_far_off() }
   length = (w * w + x * x + y * y + z * z).sqrt()
   Rotation { w: w / length, x: x / length, y: y / length, z: z / length }
+}
+
+fn can_rescale(w: F64, x: F64, y: F64, z: F64) -> Bool {
+  w.abs() <= 2.0
+    and x.abs() <= 2.0
+    and y.abs() <= 2.0
+    and z.abs() <= 2.0
+    and w * w + x * x + y * y + z * z >= 0.25
 }
 
 pub fn Rotation.inverse(self) -> Rotation {
@@ -148,7 +162,9 @@ pub fn Rotation.then(self, next: Rotation) -> Rotation {
 
   (first_part, next_part) = (vec3(@x, @y, @z), vec3(next.x, next.y, next.z))
   part = first_part * next.w + next_part * @w + next_part.cross(first_part)
-  rescale(next.w * @w - next_part.dot(first_part), part.x, part.y, part.z)
+  w = next.w * @w - next_part.dot(first_part)
+  prove can_rescale(w, part.x, part.y, part.z)
+  rescale(w, part.x, part.y, part.z)
 }
 
 // Returns the angle of the smallest turn from this rotation to the other, from 0 to pi.
@@ -220,12 +236,4 @@ proof fn two_circles(r: F64, s: F64, w: F64, x: F64, y: F64, z: F64) {
   require is_on_circle(r, s), is_on_circle(w, x), is_on_circle(y, z)
 
   claim can_rescale(r * w, r * x, s * y, s * z)
-}
-
-internal spec fn can_rescale(w: F64, x: F64, y: F64, z: F64) -> Bool {
-  w.abs() <= 2.0
-    and x.abs() <= 2.0
-    and y.abs() <= 2.0
-    and z.abs() <= 2.0
-    and w * w + x * x + y * y + z * z >= 0.25
 }

@@ -4,9 +4,9 @@ import math { pi }
 import random { Rng }
 import ./direction { Direction }
 import ./falloff { Falloff, max_concentration }
-import ./problems { FitProblem, InputProblem, math_is_inaccurate }
+import ./problems { FitProblem, InputProblem, length_is_far_off, math_is_inaccurate }
 import ./rotation { Rotation, from_half_angle, rescale }
-import ./scatter { find_center, line_is_not_unit }
+import ./scatter { find_center }
 
 // The density is proportional to exp(concentration * cos(angle from the center)).
 pub type RotationFisher {
@@ -14,7 +14,6 @@ pub type RotationFisher {
   pub readonly concentration: F64,
   log_peak: F64,
 }
-  claim 0.0 <= @concentration <= 1e30
 
 // A large concentration spreads draws by about 1 / sqrt(concentration) radians about each axis.
 pub fn RotationFisher.new(center: Rotation, concentration: F64) -> RotationFisher
@@ -33,8 +32,6 @@ pub fn RotationFisher.even() -> RotationFisher { build(Rotation.identity(), 0.0)
 
 // As cos(angle) is 1 - 2 * miss, the falloff's rate is twice the concentration.
 fn build(center: Rotation, concentration: F64) -> RotationFisher {
-  proved require 0.0 <= concentration <= 1e30
-
   mean_height = Falloff.rotation.mean_height(2.0 * concentration)
   RotationFisher { center, concentration, log_peak: -(8.0 * pi * pi * mean_height).ln() }
 }
@@ -74,13 +71,13 @@ pub fn RotationFisher.draws(self, edit rng: Rng, count: Size) -> List<Rotation> 
 
 // Returns the cluster that makes the observations likeliest.
 pub fn RotationFisher.fit(observations: [Rotation]) -> RotationFisher fails FitProblem {
-  claim never panics except [line_is_not_unit]
+  claim never panics except [length_is_far_off]
   claim terminates
   claim (fails FitProblem.no_observations) == observations.is_empty()
+  claim if succeeds { 0.0 <= result.concentration <= 1e30 }
 
   found = find_center(observations, :nearest, seen => [seen.w, seen.x, seen.y, seen.z])
   [w, x, y, z] = found.line
-  if not (w * w + x * x + y * y + z * z).is_near(1.0, 1e-9) { line_is_not_unit() }
   center = rescale(w, x, y, z)
   mean_miss = math.sum_of(observations, seen => miss(center, seen)) / F64(observations.size)
   build(center, Falloff.rotation.fit_rate(mean_miss, found.preference) / 2.0)

@@ -22,11 +22,6 @@ pub fn find_center<T, n>(observations: [T], end: End, parts: fn(T) -> [F64; n]) 
   Center { line: lines[best], preference: lead(scores, best) }
 }
 
-// Callers of `find_center` check its line, since Jacobi's method has no proof here.
-pub fn line_is_not_unit() -> never {
-  panic("an eigenvector that's only been turned has unit length")
-}
-
 // Returns the position of the highest score, unless rounding alone could have put it there.
 fn clear_winner(scores: [F64]) -> Size? {
   claim if result is some(best) { best < scores.size }

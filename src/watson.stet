@@ -4,14 +4,14 @@ import math { pi }
 import random { Rng }
 import vectors { vec3 }
 import ./axis { Axis }
-import ./direction { Direction, can_be_normalized, normalize }
+import ./circle { is_on_circle }
+import ./direction { Direction, normalize }
 import ./falloff { Falloff, max_concentration }
-import ./problems { FitProblem, InputProblem, math_is_inaccurate }
-import ./scatter { End, find_center, line_is_not_unit }
+import ./problems { FitProblem, InputProblem, length_is_far_off, math_is_inaccurate }
+import ./scatter { End, find_center }
 
 // The density is proportional to exp(concentration * cos(angle from the center)^2).
 pub type Watson { pub readonly center: Axis, pub readonly concentration: F64, log_peak: F64 }
-  claim -1e30 <= @concentration <= 1e30
 
 // A positive concentration gathers axes around `center`. A negative one gathers them in a girdle,
 // along the plane at right angles to it. A large one spreads draws by about
@@ -30,8 +30,6 @@ pub fn Watson.new(center: Axis, concentration: F64) -> Watson fails InputProblem
 pub fn Watson.even() -> Watson { build(Axis.along(Direction.plus_z()), 0.0) }
 
 fn build(center: Axis, concentration: F64) -> Watson {
-  proved require -1e30 <= concentration <= 1e30
-
   mean_height = falloff_for(concentration).mean_height(concentration.abs())
   Watson { center, concentration, log_peak: -(2.0 * pi * mean_height).ln() }
 }
@@ -60,6 +58,7 @@ pub fn Watson.draw(self, edit rng: Rng) -> Axis {
 
   (across, along) = falloff_for(@concentration).draw_lengths(@concentration.abs(), edit rng)
   (cosine, sine) = if @concentration < 0.0 { (across, along) } else { (along, across) }
+  prove is_on_circle(cosine, sine)
   Axis.along(@center.direction.tilted(cosine, sine, rng.float()))
 }
 
@@ -72,10 +71,10 @@ pub fn Watson.draws(self, edit rng: Rng, count: Size) -> List<Axis> {
 
 // Returns the cluster that makes the observations likeliest. Its concentration is positive.
 pub fn Watson.fit_cluster(observations: [Axis]) -> Watson fails FitProblem {
-  claim never panics except [line_is_not_unit]
+  claim never panics except [length_is_far_off]
   claim terminates
   claim (fails FitProblem.no_observations) == observations.is_empty()
-  claim if succeeds { result.concentration >= 0.0 }
+  claim if succeeds { 0.0 <= result.concentration <= 1e30 }
 
   (center, preference) = fit_center(observations, :nearest)
   miss = math.sum_of(observations, seen => axis_miss(center, seen)) / F64(observations.size)
@@ -85,10 +84,10 @@ pub fn Watson.fit_cluster(observations: [Axis]) -> Watson fails FitProblem {
 // Returns the girdle that makes the observations likeliest. Its center is the pole of their plane,
 // and its concentration is negative.
 pub fn Watson.fit_girdle(observations: [Axis]) -> Watson fails FitProblem {
-  claim never panics except [line_is_not_unit]
+  claim never panics except [length_is_far_off]
   claim terminates
   claim (fails FitProblem.no_observations) == observations.is_empty()
-  claim if succeeds { result.concentration <= 0.0 }
+  claim if succeeds { -1e30 <= result.concentration <= 0.0 }
 
   (pole, preference) = fit_center(observations, :farthest)
   miss = math.sum_of(observations, seen => girdle_miss(pole, seen)) / F64(observations.size)
@@ -99,7 +98,5 @@ fn fit_center(observations: [Axis], end: End) -> (Axis, F64) fails FitProblem {
   found =
     find_center(observations, end, seen => [seen.direction.x, seen.direction.y, seen.direction.z])
   [x, y, z] = found.line
-  if not vec3(x, y, z).length_squared().is_near(1.0, 1e-9) { line_is_not_unit() }
-  proof can_be_normalized(vec3(x, y, z))
   (Axis.along(normalize(vec3(x, y, z))), found.preference)
 }
