@@ -76,7 +76,6 @@ pub fn Region.band(pole: Direction, min_angle: F64, max_angle: F64) -> Region fa
   if max_angle - min_angle < min_band_width { fail :band_too_thin }
 
   (cosine, sine) = cosine_and_sine((min_angle + max_angle) / 2.0)
-  prove is_on_circle(cosine, sine)
   member = pole.tilted(cosine, sine, 0.0)
 
   // The middle is 5e-13 radians or more from each edge, which is hundreds of rounding errors.

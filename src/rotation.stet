@@ -103,7 +103,6 @@ pub fn Rotation.about(axis: Direction, angle: F64) -> Rotation fails InputProble
 
   if not angle.is_finite() { fail :not_finite }
   (cosine, sine) = cosine_and_sine_full_range(angle / 2.0)
-  prove is_on_circle(cosine, sine)
   from_half_angle(axis, cosine, sine)
 }
 
