@@ -60,18 +60,33 @@ Each has `draw(edit rng)`, `draws(edit rng, count)` and `density(value)`, and al
 | `Rotation` | `identity()`, `about(direction, angle)`, `from_quaternion(w, x, y, z)` or `from_matrix(rows)` | `w`, `x`, `y`, `z`, `matrix()`, `rotate`, `rotate_vector`, `then`, `inverse()`, `angle_to` |
 
 ## What's proved
-These hold with rounding included.
+These hold for every call that returns, with rounding included.
 - Every direction, axis and rotation quaternion has a squared length within 1e-14 (`unit_tolerance`) of 1.
-- A rotation's matrix never mirrors or stretches. Its determinant is within 1e-12 of 1, and its rows are orthonormal to within 1e-12. That `rotate` applies this matrix is only tested.
+- A rotation never mirrors or stretches. Its matrix has a determinant within 1e-12 of 1, and is orthonormal to within 1e-12. `rotate_vector` multiplies by that matrix. That `rotate` points the same way is only tested.
 - `draws` returns exactly the number of draws asked for.
-- Every draw from a Region or a Fisher is within the angles that you gave, as `center.angle_to(draw)` measures them. This rule is checked on every draw, and one that rounding put outside is moved back in. The accuracy of `angle_to` is only tested.
+- Every draw from a Region or a Fisher is within the angles that you gave, as `center.angle_to(draw)` measures them. This rule is checked on every draw, and one that rounding put outside is moved back in. That `angle_to` is right to 2e-15 radians is only tested.
 - A direction and its opposite give equal axes.
-- `Fisher.fit` reports no preferred direction whenever the observations' mean is no longer than 1e-12. Working out that mean is only tested.
+- A cone, a band or a concentration is accepted exactly when it's within the limits above, with angles from 0 to π. A vector or a quaternion is accepted exactly when it's finite and not 0. `from_matrix` accepts just those matrices that don't mirror, and whose rows are orthonormal to within 0.01.
+- Given any observations, `Fisher.fit` reports no preferred direction exactly when their mean is no longer than 1e-12. Otherwise it succeeds, unless the mean of sin²(t / 2), times that length, is at most 1e-28, which is `:no_spread`. Working out those two means, the center and the concentration is only tested.
+- The step that picks a center for axes or rotations finds one exactly when an eigenvalue leads all the others by more than 1e-12. Finding the eigenvalues, and using the one that's picked, is only tested.
+- Every fit ends, and its concentration is within the limits.
 
-The proofs cover calls that return. That a vector is near unit length before its last scaling is checked at run time, and only a bug here could make it panic. Watson and RotationFisher draw by rejection, keeping over 40% of tries, in a loop that isn't proved to end.
+### Panics
+No index, sum or range in the package can fail. It has two calls of `panic`, for checks that are made at run time.
+
+| Check | Where it's proved to pass | Where it's only checked |
+|-|-|-|
+| A vector is near unit length before its last scaling. | Making a direction, a rotation, a cone or a band; `then`, `inverse`, `rotate` and a rotation's `angle_to`; every `draw`, `draws` and `at`, and `even_at` | The center that a fit finds |
+| Results from `sin`, `cos`, `atan2`, `expm1` and `log1p`, which the prover can't follow, make sense. A sine and a cosine are on the unit circle, a fraction is from 0 to 1, and a band holds its own middle and has an area that fits its edges. | It isn't needed to make a direction, nor by `from_quaternion`, `from_matrix`, `then`, `inverse`, `rotate` or a rotation's `angle_to`. So those never panic. | Making a cone, a band or a Fisher; `about`; every draw |
+
+Watson and RotationFisher draw by rejection, in a loop that isn't proved to end.
+
+`stet add` repeats some of these proofs, which takes about half a minute.
 
 ## What's only tested
-- Draws follow their densities, and the densities add up to 1 and agree with textbook formulas, for concentrations from 0 to 1e18.
-- Fits recover the distribution that was drawn from, and are likelier than nearby ones. Axes and rotations that cancel out are reported.
-- Building, combining and applying rotations, and refusing a matrix that mirrors.
-- test/large.stet draws and fits a million of each kind, which takes about two seconds in all.
+- Draws follow their densities, and go evenly around their center at every distance from it. The densities add up to 1 and agree with textbook formulas. Concentrations from 0 to 1e18 are tried.
+- Fits recover the distribution that was drawn from, and are likelier than rivals near and far.
+- Axes and rotations that cancel out are reported, and those with a preference just over 1e-12 get the center and concentration that theory gives.
+- Making, combining and applying directions and rotations gives the right ones.
+- Rejection keeps over 40% of its tries.
+- test/large.stet fits a million draws of each kind, and test/shapes.stet compares a million with the textbook's distribution.
