@@ -14,6 +14,11 @@ test "the logarithm of a vanishing density is still known" {
   expect Fisher(up, 1e6).log_density(up.opposite()).is_near((1e6 / (2.0 * pi)).ln() - 2e6, 1e-8)
 }
 
+test "the logarithm of a density that's too large for an F64 is still known" {
+  up = Direction.plus_z()
+  expect Fisher(up, 1.0, 1e-170).log_density(up).is_near(781.734201732126, 1e-12)
+}
+
 test "draws follow the density, with or without a cone" {
   concentration = each(0.0, 1e-300, 0.7, 10.0, 1e4, 1e20)
   max_angle = each(pi, 0.4, 1e-10)

@@ -74,6 +74,15 @@ test "a cone that's narrower than rounding still holds its draws" (seed: u32) {
   }
 }
 
+test "a cone whose angle is too small to square lets nothing else in" {
+  var rng = random.new(5)
+  angle = 3.2e-162
+  draws = Region.cone(Direction(1e-9, 0.0, -1.0), angle).draws(edit rng, 200)
+  expect draws.all(draw => draw.y.abs() <= angle)
+}
+
+expect Region.cone(Direction.plus_z(), 0.0).density(Direction(1e-170, 0.0, 1.0)) == 0.0
+
 test "a thin band can be anywhere, and gives as many draws as asked" (seed: u32, count: u8) {
   var rng = random.new(seed)
   pole = Region.sphere().draw(edit rng)
