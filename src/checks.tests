@@ -56,6 +56,14 @@ pub fn has_repeats(values: [F64]) -> Bool {
   any i in 1..sorted.size { sorted[i] - sorted[i - 1] < 1e-7 }
 }
 
+// Returns an angle under 1e-9 radians, of any size down to the smallest F64.
+pub fn tiny_angle(edit rng: random.Rng) -> F64 { F64.pow(2.0, -30.0 - 1044.0 * rng.float()) }
+
+// Returns whether a tiny angle is right, to within a few of its last digits.
+pub fn has_digits_of(angle: F64, expected: F64) -> Bool {
+  angle.is_near(expected, 1e-15 * expected + 1e-323)
+}
+
 // Small whole numbers often give copies, opposites and ties, and look like no bell curve.
 pub type Part = Int where -2 <= it <= 2
 

@@ -83,6 +83,7 @@ pub fn Direction.dot(self, other: Direction) -> F64 { @vector().dot(other.vector
 // Returns the angle between the two directions, from 0 to pi.
 pub fn Direction.angle_to(self, other: Direction) -> F64 {
   claim if identical(self, other) { result == 0.0 }
+  tested claim if result == 0.0 { self == other }
 
   prove @x.abs() <= 1.01 and @y.abs() <= 1.01 and @z.abs() <= 1.01
   prove 1.0 <= (@vector() + @vector()).length() <= 3.0

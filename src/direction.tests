@@ -1,5 +1,6 @@
 import math { pi }
 import random
+import ./checks { has_digits_of, tiny_angle }
 
 test "a vector of any size keeps its direction" {
   size = each(5e-324, 1e-200, 1.0, 1e200, 4e307)
@@ -32,6 +33,15 @@ test "an angle keeps its digits near 0 and pi" {
   expect Direction.plus_z().dot(direction).is_near(angle.cos(), 1e-15)
   expect direction.angle_to(direction.opposite()) == pi
 }
+
+test "an angle keeps its digits, however tiny it is" (seed: u32) {
+  var rng = random.new(seed)
+  (x, y) = (tiny_angle(edit rng), tiny_angle(edit rng))
+  expect has_digits_of(Direction.plus_z().angle_to(Direction(x, -y, 1.0)), x.hypot(y))
+  expect has_digits_of(Direction(3.0, 0.0, 4.0).angle_to(Direction(3.0, 5.0 * y, 4.0)), y)
+}
+
+expect Direction.plus_z().angle_to(Direction(5e-324, 0.0, 1.0)) == 5e-324
 
 // The proofs that draws are inside their cone all measure by `angle_to`.
 test "an angle from any direction agrees with the cross and dot products" (seed: u32) {

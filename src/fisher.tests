@@ -1,4 +1,4 @@
-import ./checks { Part, azimuth, circle_length, follows, goes_evenly_around }
+import ./checks { Part, azimuth, circle_length, follows, goes_evenly_around, tiny_angle }
 
 test "the density is the textbook's" {
   concentration = each(1e-9, 0.5, 3.0, 200.0)
@@ -17,6 +17,14 @@ test "the logarithm of a vanishing density is still known" {
 test "the logarithm of a density that's too large for an F64 is still known" {
   up = Direction.plus_z()
   expect Fisher(up, 1.0, 1e-170).log_density(up).is_near(781.734201732126, 1e-12)
+}
+
+test "in a cone of any tiny angle, the density is that of a flat disk" (seed: u32) {
+  var rng = random.new(seed)
+  center = Region.sphere().draw(edit rng)
+  angle = tiny_angle(edit rng)
+  log_area = pi.ln() + 2.0 * angle.ln()
+  expect Fisher(center, rng.float(), angle).log_density(center).is_near(-log_area, 1e-12)
 }
 
 test "draws follow the density, with or without a cone" {

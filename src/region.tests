@@ -1,4 +1,4 @@
-import ./checks { azimuth, circle_length, follows, goes_evenly_around, is_even }
+import ./checks { azimuth, circle_length, follows, goes_evenly_around, is_even, tiny_angle }
 
 fn centers() -> List<Direction> {
   [
@@ -82,6 +82,16 @@ test "a cone whose angle is too small to square lets nothing else in" {
 }
 
 expect Region.cone(Direction.plus_z(), 0.0).density(Direction(1e-170, 0.0, 1.0)) == 0.0
+
+// This doesn't measure by `angle_to`, as the proofs do.
+test "a cone of any tiny angle holds its draws, and nothing beyond its edge" (seed: u32) {
+  var rng = random.new(seed)
+  angle = tiny_angle(edit rng)
+  cone = Region.cone(Direction.plus_z(), angle)
+  expect cone.draws(edit rng, 20).all(draw => draw.x.hypot(draw.y) <= angle * (1.0 + 1e-15))
+  expect cone.contains(Direction(0.99 * angle, 0.0, 1.0))
+  expect not cone.contains(Direction(1.01 * angle + 5e-324, 0.0, 1.0))
+}
 
 test "a thin band can be anywhere, and gives as many draws as asked" (seed: u32, count: u8) {
   var rng = random.new(seed)

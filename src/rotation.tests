@@ -1,6 +1,6 @@
 import math { pi }
 import random { Rng }
-import ./checks { follows, is_even }
+import ./checks { follows, has_digits_of, is_even, tiny_angle }
 
 fn any_rotation(edit rng: Rng) -> Rotation {
   Rotation.from_quaternion(rng.normal(), rng.normal(), rng.normal(), rng.normal())
@@ -45,6 +45,13 @@ test "the angle between rotations goes the short way" {
   start = Rotation.from_quaternion(1.0, 2.0, 3.0, 4.0)
   end = start.then(Rotation.about(Direction(1.0, 1.0, 0.0), angle))
   expect start.angle_to(end).is_near(expected, 1e-15)
+}
+
+test "the angle between rotations keeps its digits, however tiny it is" (seed: u32) {
+  var rng = random.new(seed)
+  (x, z) = (tiny_angle(edit rng), tiny_angle(edit rng))
+  turn = Rotation.from_quaternion(1.0, x, 0.0, -z)
+  expect has_digits_of(Rotation.identity().angle_to(turn), 2.0 * x.hypot(z))
 }
 
 test "a quaternion of any size and sign gives its rotation" {
