@@ -29,6 +29,8 @@
 - `Fisher.fit` takes its observations to come from the whole sphere, and its result has no cone.
 - A cone or a band includes its edges. A cone of angle 0 draws its center, where its density is
   infinite.
+- Rounding makes draws uneven in a cone under about 1e-14 radians, and in a far narrower one they're
+  all its center.
 - `Rotation.from_matrix` accepts rows that are orthonormal to within 0.01, so that rounded matrices
   can be read, and returns a rotation near them.
 - Angles of a cone or a band outside 0 to pi are refused and not wrapped, which catches most degrees.

@@ -1,6 +1,6 @@
 // Lines through the origin, which have no head or tail.
 
-import ./direction { Direction }
+import ./direction { Direction, fine_length }
 import ./problems { InputProblem }
 
 // `direction` is whichever end has a positive z, or if z is 0 then y, and then x.
@@ -27,7 +27,7 @@ pub fn Axis.along(end: Direction) -> Axis {
 
 // Returns the angle between the two lines, from 0 to pi / 2.
 pub fn Axis.angle_to(self, other: Axis) -> F64 {
-  sine = @direction.vector().cross(other.direction.vector()).length()
+  sine = fine_length(@direction.vector().cross(other.direction.vector()))
   sine.atan2(@direction.dot(other.direction).abs())
 }
 

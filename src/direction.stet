@@ -86,12 +86,26 @@ pub fn Direction.angle_to(self, other: Direction) -> F64 {
   tested claim if result == 0.0 { self == other }
 
   prove @x.abs() <= 1.01 and @y.abs() <= 1.01 and @z.abs() <= 1.01
-  prove 1.0 <= (@vector() + @vector()).length() <= 3.0
-  prove @x - @x == 0.0 and @y - @y == 0.0 and @z - @z == 0.0
-  proof level_has_no_angle((@vector() - @vector()).length(), (@vector() + @vector()).length())
+  prove other.x.abs() <= 1.01 and other.y.abs() <= 1.01 and other.z.abs() <= 1.01
+  chord = fine_length(@vector() - other.vector())
+  if chord < tiny { return chord }
 
   // The arccosine of the dot product would lose half its digits near 0 and pi.
-  2.0 * (@vector() - other.vector()).length().atan2((@vector() + other.vector()).length())
+  2.0 * chord.atan2((@vector() + other.vector()).length())
+}
+
+// At this scale the sphere is flat to the last digit. Far below it, squares round to 0.
+internal const tiny = 1e-100
+
+// Returns a vector's length, even if its parts are too small to square.
+internal fn fine_length(v: Vec3<F64>) -> F64 {
+  claim (result == 0.0) == (v.x == 0.0 and v.y == 0.0 and v.z == 0.0)
+
+  length = v.length()
+  if length >= tiny { return length }
+  largest = v.max_abs_component()
+  if largest == 0.0 { return 0.0 }
+  largest * vec3(ratio(v.x, largest), ratio(v.y, largest), ratio(v.z, largest)).length()
 }
 
 // Returns the direction at some angle from this one, given that angle's cosine and sine. `turn`

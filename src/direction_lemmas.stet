@@ -11,16 +11,6 @@ proof fn can_be_normalized(v: Vec3<F64>) {
   claim can_normalize(v)
 }
 
-proof fn level_has_no_angle(rise: F64, run: F64) {
-  require rise == 0.0, 1.0 <= run <= 3.0
-
-  claim rise.atan2(run) == 0.0
-
-  prove identical(rise, 0.0) or identical(rise, -0.0)
-  prove F64.atan2(0.0, run) == 0.0
-  prove F64.atan2(-0.0, run) == 0.0
-}
-
 proof fn basis_is_orthonormal(x: F64, y: F64, z: F64, side: F64, scale: F64) {
   require x.abs() <= 1.01, y.abs() <= 1.01, z.abs() <= 1.01, scale.abs() <= 1.01
   require (x * x + y * y + z * z - 1.0).abs() <= 1e-14

@@ -42,7 +42,7 @@ const negligible_fall = 1e-17
 // Returns the probability per steradian.
 pub fn Fisher.density(self, direction: Direction) -> F64 { @log_density(direction).exp() }
 
-// Returns the density's natural logarithm, even where the density is too small for an F64.
+// Returns the density's natural logarithm, even where the density doesn't fit in an F64.
 pub fn Fisher.log_density(self, direction: Direction) -> F64 {
   if not @cone.contains(direction) { return -F64.infinity() }
 
@@ -51,7 +51,7 @@ pub fn Fisher.log_density(self, direction: Direction) -> F64 {
 
   // Half the squared chord is 1 - cos(angle), and keeps its digits in a tight cluster.
   drop = @concentration * (direction.vector() - @center().vector()).length_squared() / 2.0
-  -drop - (mean_height * @cone.solid_angle()).ln()
+  -drop - mean_height.ln() - @cone.log_solid_angle()
 }
 
 // Turns two evenly spread numbers of your own into a draw. `depth` is the fraction of all draws

@@ -3,7 +3,7 @@
 import math { pi }
 import random { Rng }
 import ./circle { cosine_and_sine, is_on_circle }
-import ./direction { Direction }
+import ./direction { Direction, tiny }
 import ./problems { InputProblem, math_is_inaccurate }
 
 pub type Fraction = F64 where 0.0 <= it <= 1.0
@@ -106,6 +106,12 @@ pub fn Region.solid_angle(self) -> F64 {
   claim 0.0 <= result <= 12.6
 
   4.0 * pi * @shares.within
+}
+
+// Returns the area's natural logarithm, even where the area is too small for an F64.
+internal fn Region.log_solid_angle(self) -> F64 {
+  // Only a cone can be this narrow, and it's a flat disk.
+  if @max_angle < tiny { pi.ln() + 2.0 * @max_angle.ln() } else { @solid_angle().ln() }
 }
 
 // Returns the probability per steradian. It's infinite inside a cone that has no area.

@@ -4,7 +4,7 @@
 import math { tau }
 import vectors { Vec3, vec3, vec4 }
 import ./circle { cosine_and_sine, cosine_and_sine_full_range, is_on_circle, scaled_circle }
-import ./direction { Direction, normalize, ratio }
+import ./direction { Direction, fine_length, normalize, ratio }
 import ./matrices { Matrix, columns, determinant, is_orthonormal, keeps_lengths, row_product }
 import ./problems { InputProblem, length_is_far_off, math_is_inaccurate }
 import ./region { Fraction }
@@ -171,7 +171,7 @@ pub fn Rotation.angle_to(self, other: Rotation) -> F64 {
   claim never panics
 
   between = @inverse().then(other)
-  2.0 * vec3(between.x, between.y, between.z).length().atan2(between.w.abs())
+  2.0 * fine_length(vec3(between.x, between.y, between.z)).atan2(between.w.abs())
 }
 
 pub fn Rotation.matrix(self) -> Matrix {
