@@ -77,7 +77,7 @@ test "each draw takes its depth and its turn straight from the generator" (seed:
 }
 
 test "the ends of the range give the center and the cone's edge" {
-  concentration = each(0.0, 5e-324, 1e-16, 1.0, 800.0, max_concentration)
+  concentration = each(0.0, 5e-324, 1e-16, 1.0, 18.15, 800.0, max_concentration)
   max_angle = each(0.0, 1e-7, 1.0, pi)
   center = Direction(1.0, 2.0, 3.0)
   cluster = Fisher(center, concentration, max_angle)
