@@ -85,6 +85,20 @@ test "the ends of the range give the center and the cone's edge" {
   expect max_angle - 1e-7 * max_angle <= center.angle_to(cluster.at(1.0, 0.3)) <= max_angle
 }
 
+test "depths go outward from the center to the very edge, however steep the fall" (seed: u32) {
+  var rng = random.new(seed)
+  center = Region.sphere().draw(edit rng)
+  for max_angle in [pi, 0.01 + 3.0 * rng.float()] {
+    // The density at the edge is from about that at the center to less than any F64.
+    fall = F64.pow(10.0, 4.0 * rng.float() - 1.0)
+    cluster = Fisher(center, fall / (1.0 - max_angle.cos()), max_angle)
+    depths: List<Fraction> = [0.0, 0.5, 1.0 - 1e-9, 1.0 - F64.epsilon() / 2.0, 1.0]
+    angles = depths.map(depth => center.angle_to(cluster.at(depth, rng.float())))
+    expect angles[0] <= 1e-15 and angles[4].is_near(max_angle, 1e-13)
+    expect every i in 1..angles.size { angles[i - 1] <= angles[i] + 1e-13 }
+  }
+}
+
 test "any cluster that's accepted draws inside its cone" (seed: u32, size: F64, count: u8) {
   var rng = random.new(seed)
   center = Region.sphere().draw(edit rng)
