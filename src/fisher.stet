@@ -60,10 +60,11 @@ pub fn Fisher.at(self, depth: Fraction, turn: Fraction) -> Direction {
   claim never panics except [math_is_inaccurate]
   claim @cone.contains(result)
 
+  // A depth of 1 is the edge, which rounding would make the formula miss after a steep fall.
   fall = @fall()
-  if fall < negligible_fall { return @cone.at(depth, turn) }
+  if fall < negligible_fall or depth == 1.0 { return @cone.at(depth, turn) }
 
-  // At a depth of 1, rounding can carry this past the edge, and even to infinity.
+  // Near a depth of 1, rounding can carry this past the edge.
   drop = min(fall_for_loss(depth * loss_from_fall(fall)), fall)
   @cone.at(drop / fall, turn)
 }
