@@ -19,12 +19,20 @@ test "the peak density agrees with Bessel functions" {
   (concentration, expected) = each(
     (0.0, 1.0),
     (1.0, 2.5784919224393199e-1),
+    (13.0, 0.0043884345688671314),
     (29.0, 1.2943502828372199e-3),
     (31.0, 1.1701038625981527e-3),
     (500.0, 1.7854647255110774e-5),
+    (1e30, 1.9947114020071632e-46),
   )
   peak = RotationFisher(about_z(1.0), concentration).density(about_z(1.0))
   expect (8.0 * pi * pi * expected * peak).is_near(1.0, 1e-13)
+}
+
+test "the logarithm of a vanishing density is still known" {
+  cluster = RotationFisher(about_z(1.0), 1e6)
+  fall = cluster.log_density(about_z(1.0)) - cluster.log_density(about_z(1.0 + pi))
+  expect fall.is_near(2e6, 1e-8)
 }
 
 test "draws follow the density, and stray equally about every axis" {

@@ -21,6 +21,29 @@ test "the density has the textbook's shape" {
   expect rise.is_near(concentration * F64.cos(0.7).powi(2), 1e-12)
 }
 
+test "the peak density is right, up to the largest concentration" {
+  // These logarithms were worked out separately to 60 digits.
+  (concentration, expected) = each(
+    (-1e30, 32.82168156613658),
+    (-26.0, -0.08804655976280423),
+    (-0.3, -1.7417987564045652),
+    (0.3, -1.6419508055605416),
+    (26.0, 2.0931087578414433),
+    (40.0, 2.5312324087546543),
+    (60.0, 2.941100132720425),
+    (1e30, 67.93282290397197),
+  )
+  peak = if concentration < 0.0 { Axis(1.0, 0.0, 0.0) } else { at_angle(0.0) }
+  expect Watson(at_angle(0.0), concentration).log_density(peak).is_near(expected, 1e-13)
+}
+
+test "the logarithm of a vanishing density is still known" {
+  concentration = each(-1e6, 1e6)
+  (pole, equator) = (at_angle(0.0), Axis(1.0, 0.0, 0.0))
+  cluster = Watson(pole, concentration)
+  expect (cluster.log_density(pole) - cluster.log_density(equator)).is_near(concentration, 1e-8)
+}
+
 test "draws follow the density, in a cluster or a girdle" {
   concentration = each(-1e18, -61.0, -59.0, -2.0, 0.0, 1.0, 6.0, 59.0, 61.0, 1e18)
   var rng = random.new(7)
