@@ -6,7 +6,21 @@
   cut off by a cone with another center.
 - **Does "cancel out" mean exactly, or statistically?** It's taken to mean exactly, apart from
   rounding. Observations that are merely scattered get a concentration near 0, and no test of
-  significance is made.
+  significance is made. So three directions 120 degrees apart, typed to three decimals, get a center
+  and a concentration of 0.00002.
+- **Should "more like them" stay inside the cone that the observations came from?** `Fisher.fit`
+  takes no cone. Draws of concentration 5 in a cone of 0.3 radians are fitted as 46, and 13% of that
+  fit's draws are outside the cone. The fit could take a `max_angle`.
+- **Should a fit refuse observations of the wrong shape?** It doesn't. `Watson.fit_cluster` of a
+  girdle gives a weak cluster around a chance line in its plane. And `fit_girdle` says that axes
+  within about 1e-6 radians of each other cancel out.
+- **Should `Rotation.even_at` reach each rotation only once?** It's Shoemake's formula, which reaches
+  each twice, so a regular grid of 8 by 8 by 8 gives 256 rotations and a copy of each. Halving one
+  turn would mend that, and change what every caller gets.
+- **Should `dot` stay within -1 to 1?** It's a plain dot product. For about a quarter of directions,
+  `d.dot(d)` is just over 1, and its `acos` is NaN. It could be clamped.
+- **Should a matrix that's rounded to two decimals be read?** About a fifth of them are refused as
+  stretching. A tolerance of 0.02 would accept them all, and also a real stretch of 1%.
 
 ## Rules that must always hold
 1. Every direction and axis has unit length, within the stated tolerance.
@@ -27,10 +41,10 @@
 - The caller chooses between a cluster and a girdle of axes. Neither fit checks that its shape suits
   the observations.
 - `Fisher.fit` takes its observations to come from the whole sphere, and its result has no cone.
-- A cone or a band includes its edges. A cone of angle 0 draws its center, where its density is
-  infinite.
+- A cone or a band includes its edges, though rounding can put a direction that I make for an edge
+  on either side of it. A cone of angle 0 draws its center, where its density is infinite.
 - Rounding makes draws uneven in a cone under about 1e-14 radians, and in a far narrower one they're
   all its center.
-- `Rotation.from_matrix` accepts rows that are orthonormal to within 0.01, so that rounded matrices
-  can be read, and returns a rotation near them.
+- `Rotation.from_matrix` accepts rows that are orthonormal to within 0.01, so that a matrix rounded
+  to three decimals can be read, and returns a rotation near it.
 - Angles of a cone or a band outside 0 to pi are refused and not wrapped, which catches most degrees.

@@ -48,7 +48,7 @@ Each has `draw(edit rng)`, `draws(edit rng, count)` and `density(value)`, and al
 | `RotationFisher(center, k)` | rotations near the center | exp(k cos t) | `RotationFisher.fit` |
 
 - **Densities** add up to 1 over 4π steradians for directions, 2π steradians for axes, and 8π² cubic radians for rotations.
-- **Your own numbers.** For stratified or quasi-random sampling, `region.at(u, v)`, `fisher.at(u, v)` and `Rotation.even_at(u, v, w)` take numbers from 0 to 1 in place of a generator. A number outside that range panics.
+- **Your own numbers.** For stratified or quasi-random sampling, `region.at(u, v)`, `fisher.at(u, v)` and `Rotation.even_at(u, v, w)` take numbers from 0 to 1 in place of a generator. A number outside that range panics. `even_at` reaches each rotation twice, so on a regular grid keep `v` under 0.5.
 - **Fits** are by maximum likelihood, which overestimates the concentration of a small sample. They fail with `:no_preferred_direction` if the observations cancel out, `:no_spread` if the concentration would be infinite, and `:no_observations` for an empty list.
 - **Limits** come from the precision of an F64. A concentration's size is at most 1e30, and a band is at least 1e-12 radians wide. A cone may be as narrow as 0. Bad settings fail with an `InputProblem`.
 
@@ -58,6 +58,8 @@ Each has `draw(edit rng)`, `draws(edit rng, count)` and `density(value)`, and al
 | `Direction` | `Direction(x, y, z)`, of any length but 0, or `from_angles(polar, azimuth)` | `x`, `y`, `z`, `vector()`, `opposite()`, `dot`, `angle_to` |
 | `Axis` | `Axis(x, y, z)` or `along(direction)` | `direction`, `angle_to` |
 | `Rotation` | `identity()`, `about(direction, angle)`, `from_quaternion(w, x, y, z)` or `from_matrix(rows)` | `w`, `x`, `y`, `z`, `matrix()`, `rotate`, `rotate_vector`, `then`, `inverse()`, `angle_to` |
+
+Use `angle_to` for an angle. Rounding can put `dot` just beyond 1 or -1, where `acos` gives NaN.
 
 ## What's proved
 These hold for every call that returns, with rounding included.
