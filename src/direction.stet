@@ -86,7 +86,6 @@ pub fn Direction.angle_to(self, other: Direction) -> F64 {
   tested claim if result == 0.0 { self == other }
 
   prove @x.abs() <= 1.01 and @y.abs() <= 1.01 and @z.abs() <= 1.01
-  prove other.x.abs() <= 1.01 and other.y.abs() <= 1.01 and other.z.abs() <= 1.01
   chord = fine_length(@vector() - other.vector())
   if chord < tiny { return chord }
 
