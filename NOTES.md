@@ -20,7 +20,7 @@
 - **Should `dot` stay within -1 to 1?** It's a plain dot product. For about a quarter of directions,
   `d.dot(d)` is just over 1, and its `acos` is NaN. It could be clamped.
 - **Should a matrix that's rounded to two decimals be read?** About a fifth of them are refused as
-  stretching. A tolerance of 0.02 would accept them all, and also a real stretch of 1%.
+  stretching. A tolerance of 0.02 would accept them all, and also a real stretch of nearly 1%.
 
 ## Rules that must always hold
 1. Every direction and axis has unit length, within the stated tolerance.

@@ -66,27 +66,28 @@ These hold for every call that returns, with rounding included.
 - Every direction, axis and rotation quaternion has a squared length within 1e-14 (`unit_tolerance`) of 1.
 - A rotation never mirrors or stretches. Its matrix has a determinant within 1e-12 of 1, and is orthonormal to within 1e-12. `rotate_vector` multiplies by that matrix. That `rotate` points the same way is only tested.
 - `draws` returns exactly the number of draws asked for.
-- Every draw from a Region or a Fisher is within the angles that you gave, as `center.angle_to(draw)` measures them. This rule is checked on every draw, and one that rounding put outside is moved back in. That `angle_to` is right to 2e-15 radians is only tested.
+- Every draw from a Region or a Fisher is within the angles that you gave, as `center.angle_to(draw)` measures them. This rule is checked on every draw, and one that rounding put outside is moved back in. That `angle_to` is right to 2e-15 radians, and doesn't round a tiny angle to 0, is only tested.
 - A direction and its opposite give equal axes.
 - A cone, a band or a concentration is accepted exactly when it's within the limits above, with angles from 0 to π. A vector or a quaternion is accepted exactly when it's finite and not 0. `from_matrix` accepts just those matrices that don't mirror, and whose rows are orthonormal to within 0.01.
-- Given any observations, `Fisher.fit` reports no preferred direction exactly when their mean is no longer than 1e-12. Otherwise it succeeds, unless the mean of sin²(t / 2), times that length, is at most 1e-28, which is `:no_spread`. Working out those two means, the center and the concentration is only tested.
-- The step that picks a center for axes or rotations finds one exactly when an eigenvalue leads all the others by more than 1e-12. Finding the eigenvalues, and using the one that's picked, is only tested.
-- Every fit ends, and its concentration is within the limits.
+- `Fisher.fit` says that directions cancel out exactly when the mean that it finds is no longer than 1e-12. It refuses others only if there are none, or they have no spread, which is under about 2e-14 radians. Finding the mean and the spread is only tested.
+- Every fit ends, and its concentration is within the limits. That it finds the right center and concentration is only tested.
 
 ### Panics
-No index, sum or range in the package can fail. It has two calls of `panic`, for checks that are made at run time.
+No index or sum in the package can fail. Besides the range of your own numbers, it checks two things at run time, and panics if either is false. No input is known to make one false.
 
-| Check | Where it's proved to pass | Where it's only checked |
-|-|-|-|
-| A vector is near unit length before its last scaling. | Making a direction, a rotation, a cone or a band; `then`, `inverse`, `rotate` and a rotation's `angle_to`; every `draw`, `draws` and `at`, and `even_at` | The center that a fit finds |
-| Results from `sin`, `cos`, `atan2`, `expm1` and `log1p`, which the prover can't follow, make sense. A sine and a cosine are on the unit circle, a fraction is from 0 to 1, and a band holds its own middle and has an area that fits its edges. | It isn't needed to make a direction, nor by `from_quaternion`, `from_matrix`, `then`, `inverse`, `rotate` or a rotation's `angle_to`. So those never panic. | Making a cone, a band or a Fisher; `about`; every draw |
+| The check | The calls that depend on it |
+|-|-|
+| Results from `sin`, `cos`, `atan2`, `expm1` and `log1p`, which the prover can't follow, make sense. | Making or fitting a Fisher, making a Region, `about`, and every `draw`, `draws`, `at` and `even_at` |
+| The center that a fit finds is near unit length. | The fits |
+
+Making a direction is proved never to panic. So are `from_quaternion`, `from_matrix`, `then`, `inverse`, `rotate` and a rotation's `angle_to`.
 
 Watson and RotationFisher draw by rejection, in a loop that isn't proved to end.
 
 `stet add` repeats some of these proofs, which takes about half a minute.
 
 ## What's only tested
-- Draws follow their densities, and go evenly around their center at every distance from it. The densities add up to 1 and agree with textbook formulas. Concentrations from 0 to 1e18 are tried.
+- Draws follow their densities, and go evenly around their center at every distance from it. The densities add up to 1 and agree with textbook formulas. Draws are tried at concentrations from 0 to 1e18.
 - Fits recover the distribution that was drawn from, and are likelier than rivals near and far.
 - Axes and rotations that cancel out are reported, and those with a preference just over 1e-12 get the center and concentration that theory gives.
 - Making, combining and applying directions and rotations gives the right ones.
