@@ -99,3 +99,38 @@ test "even numbers give even rotations" {
   expect is_even(turns.map(turn => turn.rotate(start).z), -1.0, 1.0)
   expect Rotation.even_at(0.0, 1.0, 1.0).angle_to(Rotation.even_at(1.0, 0.0, 1.0)) == pi
 }
+
+// Returns the rotations for every triple of these numbers.
+fn grid(numbers: [F64]) -> List<Rotation> {
+  numbers.flat_map(u => numbers.flat_map(v => numbers.map(w => Rotation.even_at(u, v, w))))
+}
+
+fn midpoints(count: Size) -> List<F64> { List.filled_by(count, i => (F64(i) + 0.5) / F64(count)) }
+
+fn smallest_gap(turns: [Rotation]) -> F64 {
+  var gap = F64.infinity()
+  for i, turn in turns {
+    for earlier in turns[..i] { gap = min(gap, earlier.angle_to(turn)) }
+  }
+
+  gap
+}
+
+test "the midpoints of a grid give no rotation twice" {
+  expect smallest_gap(grid(midpoints(2))) > 0.1
+  expect smallest_gap(grid(midpoints(8))) > 0.01
+}
+
+test "the midpoints of a grid give even rotations" {
+  turns = grid(midpoints(40))
+  for center in [
+    Rotation.identity(),
+    Rotation.from_quaternion(1.0, 1.0, 1.0, 1.0),
+    Rotation.about(Direction.plus_z(), pi),
+  ] {
+    near = turns.count(turn => center.angle_to(turn) <= pi / 2.0)
+    expect (F64(near) / 64_000.0).is_near((pi / 2.0 - 1.0) / pi, 0.005)
+  }
+}
+
+expect grid([0.0, 1.0]).size == 8
