@@ -1,3 +1,4 @@
+import arrays
 import math { pi }
 import random { Rng }
 import ./checks { follows, has_digits_of, is_even, tiny_angle }
@@ -134,3 +135,30 @@ test "the midpoints of a grid give even rotations" {
 }
 
 expect grid([0.0, 1.0]).size == 8
+
+test "a grid of any size and offset gives no rotation twice" (seed: u32) {
+  var rng = random.new(seed)
+  count = 2 + rng.below(4)
+  offset = 0.01 + 0.98 * rng.float()
+  expect smallest_gap(grid(List.filled_by(count, i => (F64(i) + offset) / F64(count)))) > 0.01
+}
+
+// All rotations together fill 8 * pi^2 cubic radians. An even spread that reached each of them n
+// times would give a box n times its share of that, wherever the copies lay.
+test "a small box of numbers fills just its own share of all rotations" (seed: u32) {
+  var rng = random.new(seed)
+  [u, v, w] = arrays.map([rng.float(), rng.float(), rng.float()], x => 0.001 + 0.998 * x)
+  side = 1e-7
+  corner = Rotation.even_at(u, v, w)
+  a = small_turn(corner, Rotation.even_at(u + side, v, w))
+  b = small_turn(corner, Rotation.even_at(u, v + side, w))
+  c = small_turn(corner, Rotation.even_at(u, v, w + side))
+  share = a.dot(b.cross(c)).abs() / (8.0 * pi * pi)
+  expect (share / side.powi(3)).is_near(1.0, 1e-3)
+}
+
+// Returns the axis of the turn between two nearby rotations, scaled by its angle.
+fn small_turn(from: Rotation, to: Rotation) -> Vec3<F64> {
+  between = from.inverse().then(to)
+  vec3(between.x, between.y, between.z) * (2.0 / between.w)
+}
