@@ -14,9 +14,6 @@
 - **Should a fit refuse observations of the wrong shape?** It doesn't. `Watson.fit_cluster` of a
   girdle gives a weak cluster around a chance line in its plane. And `fit_girdle` says that axes
   within about 1e-6 radians of each other cancel out.
-- **Should `Rotation.even_at` reach each rotation only once?** It's Shoemake's formula, which reaches
-  each twice, so a regular grid of 8 by 8 by 8 gives 256 rotations and a copy of each. Halving one
-  turn would mend that, and change what every caller gets.
 - **Should `dot` stay within -1 to 1?** It's a plain dot product. For about a quarter of directions,
   `d.dot(d)` is just over 1, and its `acos` is NaN. It could be clamped.
 - **Should a matrix that's rounded to two decimals be read?** About a fifth of them are refused as
@@ -30,6 +27,7 @@
 5. Draws follow the density that's reported for them, and even draws don't bunch anywhere.
 6. Observations that cancel out are reported as having no preferred direction.
 7. A fit finds the center and spread that make my observations likeliest.
+8. My own evenly spread numbers give evenly spread rotations, and reach each one once.
 
 ## Other rules
 - Axes or rotations cancel out when no single center is best, as with two axes at right angles, or

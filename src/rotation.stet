@@ -1,7 +1,7 @@
 // Rotations in three dimensions. Space is right-handed, and a positive angle goes counterclockwise
 // as seen from the tip of its axis.
 
-import math { tau }
+import math { pi, tau }
 import vectors { Vec3, vec3, vec4 }
 import ./circle { cosine_and_sine, cosine_and_sine_full_range, is_on_circle, scaled_circle }
 import ./direction { Direction, fine_length, normalize, ratio }
@@ -106,13 +106,17 @@ pub fn Rotation.about(axis: Direction, angle: F64) -> Rotation fails InputProble
   from_half_angle(axis, cosine, sine)
 }
 
-// Turns three evenly spread numbers of your own into an evenly spread rotation. See Shoemake,
+// Turns three evenly spread numbers of your own into an evenly spread rotation. Different triples
+// give different rotations, apart from rounding, unless one has a 0 or a 1 in it. See Shoemake,
 // "Uniform Random Rotations" (1992).
 pub fn Rotation.even_at(share: Fraction, first_turn: Fraction, second_turn: Fraction) -> Rotation {
   claim never panics except [math_is_inaccurate]
 
   (first, second) = ((1.0 - share).sqrt(), share.sqrt())
-  (w, x) = cosine_and_sine(tau * first_turn)
+
+  // A quaternion and its negative are the same rotation, so Shoemake's two full circles would reach
+  // each one twice. Half of this circle keeps just the quaternion whose x is positive.
+  (w, x) = cosine_and_sine(pi * first_turn)
   (y, z) = cosine_and_sine(tau * second_turn)
   prove is_on_circle(first, second)
   proof two_circles(first, second, w, x, y, z)
