@@ -63,3 +63,12 @@ test "a huge angle still gives its direction" {
   expected = Direction(sine * cosine, sine * sine, cosine)
   expect Direction.from_angles(1e22, 1e22).angle_to(expected) < 1e-15
 }
+
+test "a dot product that would round past 1 or -1 stops there" {
+  direction = each(Direction(1.0, 1.0, 1.0), Direction(3.0, 4.0, 12.0))
+  expect direction.dot(direction) == 1.0
+  expect direction.dot(direction.opposite()) == -1.0
+}
+
+expect Direction(1.0, 0.0, 0.0).dot(Direction(0.0, 1.0, 0.0)) == 0.0
+expect Direction(1.0, 0.0, 0.0).dot(Direction(1.0, 1.0, 0.0)) == 0.7071067811865475
