@@ -78,7 +78,14 @@ pub fn Direction.opposite(self) -> Direction {
 }
 
 // Returns the cosine of the angle between the two directions.
-pub fn Direction.dot(self, other: Direction) -> F64 { @vector().dot(other.vector()) }
+pub fn Direction.dot(self, other: Direction) -> F64 {
+  spec plain = @x * other.x + @y * other.y + @z * other.z
+  claim -1.0 <= result <= 1.0
+  claim if -1.0 <= plain <= 1.0 { identical(result, plain) }
+  claim (result - plain).abs() <= 1e-13
+
+  @vector().dot(other.vector())
+}
 
 // Returns the angle between the two directions, from 0 to pi.
 pub fn Direction.angle_to(self, other: Direction) -> F64 {
