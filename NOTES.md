@@ -14,8 +14,6 @@
 - **Should a fit refuse observations of the wrong shape?** It doesn't. `Watson.fit_cluster` of a
   girdle gives a weak cluster around a chance line in its plane. And `fit_girdle` says that axes
   within about 1e-6 radians of each other cancel out.
-- **Should `dot` stay within -1 to 1?** It's a plain dot product. For about a quarter of directions,
-  `d.dot(d)` is just over 1, and its `acos` is NaN. It could be clamped.
 - **Should a matrix that's rounded to two decimals be read?** About a fifth of them are refused as
   stretching. A tolerance of 0.02 would accept them all, and also a real stretch of nearly 1%.
 
@@ -28,6 +26,7 @@
 6. Observations that cancel out are reported as having no preferred direction.
 7. A fit finds the center and spread that make my observations likeliest.
 8. My own evenly spread numbers give evenly spread rotations, and reach each one once.
+9. The cosine between two directions is never beyond -1 or 1.
 
 ## Other rules
 - Axes or rotations cancel out when no single center is best, as with two axes at right angles, or

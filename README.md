@@ -59,7 +59,7 @@ Each has `draw(edit rng)`, `draws(edit rng, count)` and `density(value)`, and al
 | `Axis` | `Axis(x, y, z)` or `along(direction)` | `direction`, `angle_to` |
 | `Rotation` | `identity()`, `about(direction, angle)`, `from_quaternion(w, x, y, z)` or `from_matrix(rows)` | `w`, `x`, `y`, `z`, `matrix()`, `rotate`, `rotate_vector`, `then`, `inverse()`, `angle_to` |
 
-Use `angle_to` for an angle. Rounding can put `dot` just beyond 1 or -1, where `acos` gives NaN.
+`dot` gives the cosine between two directions, from -1 to 1. Use `angle_to` for an angle, since `acos` loses half its digits near 0 and π.
 
 ## What's proved
 These hold for every call that returns, with rounding included.
@@ -67,6 +67,7 @@ These hold for every call that returns, with rounding included.
 - A rotation never mirrors or stretches. Its matrix has a determinant within 1e-12 of 1, and is orthonormal to within 1e-12. `rotate_vector` multiplies by that matrix. That `rotate` points the same way is only tested.
 - `draws` returns exactly the number of draws asked for.
 - Every draw from a Region or a Fisher is within the angles that you gave, as `center.angle_to(draw)` measures them. This rule is checked on every draw, and one that rounding put outside is moved back in. That `angle_to` is right to 2e-15 radians, and doesn't round a tiny angle to 0, is only tested.
+- The `dot` of two directions is from -1 to 1. It's exactly the plain dot product wherever that's in this range, and within 1e-13 of it elsewhere.
 - A direction and its opposite give equal axes.
 - A cone, a band or a concentration is accepted exactly when it's within the limits above, with angles from 0 to π. A vector or a quaternion is accepted exactly when it's finite and not 0. `from_matrix` accepts just those matrices that don't mirror, and whose rows are orthonormal to within 0.01.
 - `Fisher.fit` says that directions cancel out exactly when the mean that it finds is no longer than 1e-12. It refuses others only if there are none, or they have no spread, which is under about 2e-14 radians. Finding the mean and the spread is only tested.

@@ -27,8 +27,9 @@ pub fn Axis.along(end: Direction) -> Axis {
 
 // Returns the angle between the two lines, from 0 to pi / 2.
 pub fn Axis.angle_to(self, other: Axis) -> F64 {
-  sine = fine_length(@direction.vector().cross(other.direction.vector()))
-  sine.atan2(@direction.dot(other.direction).abs())
+  (from, to) = (@direction.vector(), other.direction.vector())
+  sine = fine_length(from.cross(to))
+  sine.atan2(from.dot(to).abs())
 }
 
 pub proof fn an_axis_has_no_head(end: Direction) {

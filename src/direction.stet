@@ -77,14 +77,15 @@ pub fn Direction.opposite(self) -> Direction {
   Direction { x: -@x, y: -@y, z: -@z }
 }
 
-// Returns the cosine of the angle between the two directions.
+// Returns the cosine of the angle between the two directions, from -1 to 1.
 pub fn Direction.dot(self, other: Direction) -> F64 {
   spec plain = @x * other.x + @y * other.y + @z * other.z
   claim -1.0 <= result <= 1.0
   claim if -1.0 <= plain <= 1.0 { identical(result, plain) }
   claim (result - plain).abs() <= 1e-13
 
-  @vector().dot(other.vector())
+  // Lengths are only 1 to within rounding, which can carry the product just past either end.
+  @vector().dot(other.vector()).clamp(-1.0, 1.0)
 }
 
 // Returns the angle between the two directions, from 0 to pi.

@@ -51,7 +51,9 @@ fn axis_miss(center: Axis, axis: Axis) -> F64 {
   center.direction.vector().cross(axis.direction.vector()).length_squared()
 }
 
-fn girdle_miss(pole: Axis, axis: Axis) -> F64 { pole.direction.dot(axis.direction).powi(2) }
+fn girdle_miss(pole: Axis, axis: Axis) -> F64 {
+  pole.direction.vector().dot(axis.direction.vector()).powi(2)
+}
 
 pub fn Watson.draw(self, edit rng: Rng) -> Axis {
   claim never panics except [math_is_inaccurate]
