@@ -61,6 +61,13 @@ Each has `draw(edit rng)`, `draws(edit rng, count)` and `density(value)`, and al
 
 `dot` gives the cosine between two directions, from -1 to 1. Use `angle_to` for an angle, since `acos` loses half its digits near 0 and π.
 
+## What it doesn't do
+- A cluster's cone is always around the cluster's own center.
+- Observations "cancel out" only if they do so exactly, apart from rounding. A fit makes no test of significance, so scattered observations get a center and a low concentration.
+- A fit takes its observations to come from the whole sphere. If a cone cut them off, it overstates their concentration, and its draws can fall outside that cone.
+- You choose between `fit_cluster` and `fit_girdle`, and neither refuses observations for having the other shape. But axes within about 1e-6 radians of each other favor no one plane, so `fit_girdle` says that they cancel out.
+- `from_matrix` needs three decimals, and may refuse a matrix that's rounded to two.
+
 ## What's proved
 These hold for every call that returns, with rounding included.
 - Every direction, axis and rotation quaternion has a squared length within 1e-14 (`unit_tolerance`) of 1.
