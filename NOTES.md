@@ -1,7 +1,9 @@
 # Notes
 
 ## Open questions
-None.
+- **Should a rotation's matrix stay within -1 to 1 too?** Rule 9 is taken to be about `dot`. For
+  about a fifth of turns about z, `matrix()[2][2]` is just over 1, and its `acos` is NaN. Clamping
+  the entries would also move the last digits of what `rotate` and `rotate_vector` return.
 
 ## Rules that must always hold
 1. Every direction and axis has unit length, within the stated tolerance.
