@@ -1,4 +1,3 @@
-import arrays
 import math { pi }
 import random { Rng }
 import ./checks { follows, has_digits_of, is_even, tiny_angle }
@@ -147,7 +146,9 @@ test "a grid of any size and offset gives no rotation twice" (seed: u32) {
 // times would give a box n times its share of that, wherever the copies lay.
 test "a small box of numbers fills just its own share of all rotations" (seed: u32) {
   var rng = random.new(seed)
-  [u, v, w] = arrays.map([rng.float(), rng.float(), rng.float()], x => 0.001 + 0.998 * x)
+  u = inner_fraction(edit rng)
+  v = inner_fraction(edit rng)
+  w = inner_fraction(edit rng)
   side = 1e-7
   corner = Rotation.even_at(u, v, w)
   a = small_turn(corner, Rotation.even_at(u + side, v, w))
@@ -156,6 +157,8 @@ test "a small box of numbers fills just its own share of all rotations" (seed: u
   share = a.dot(b.cross(c)).abs() / (8.0 * pi * pi)
   expect (share / side.powi(3)).is_near(1.0, 1e-3)
 }
+
+fn inner_fraction(edit rng: Rng) -> F64 { 0.001 + 0.998 * rng.float() }
 
 // Returns the axis of the turn between two nearby rotations, scaled by its angle.
 fn small_turn(from: Rotation, to: Rotation) -> Vec3<F64> {
