@@ -1,9 +1,11 @@
 # Notes
 
 ## Open questions
-- **Should a rotation's matrix stay within -1 to 1 too?** Rule 9 is taken to be about `dot`. For
-  about a fifth of turns about z, `matrix()[2][2]` is just over 1, and its `acos` is NaN. Clamping
-  the entries would also move the last digits of what `rotate` and `rotate_vector` return.
+- **Should a girdle of one axis get a report?** A single observation is to have the widest margin,
+  but `fit_girdle` says that one axis cancels out. Rule 12 is taken to win, so its report fails too.
+- **Is a margin of 0 right for a very narrow fan of axes?** If they fan out by under about 1e-5
+  radians, `fit_girdle` finds no spread even when they're 1e-9 radians off their plane. The report
+  follows the fit, and gives 0 in place of the formula's five digits.
 
 ## Rules that must always hold
 1. Every direction and axis has unit length, within the stated tolerance.
@@ -15,6 +17,13 @@
 7. A fit finds the center and spread that make my observations likeliest.
 8. My own evenly spread numbers give evenly spread rotations, and reach each one once.
 9. The cosine between two directions is never beyond -1 or 1.
+10. Every entry of a rotation's matrix is from -1 to 1.
+11. For draws from the whole sphere or all rotations, with a concentration of size 10 to 1e18, the
+    95% margin holds the true center in at least 94% of samples.
+12. A report never contradicts its fit: the center is the same, and observations cancel out for both
+    or for neither.
+13. No number in a report is NaN. Strengths and chances are from 0 to 1, and a margin is from 0 to
+    pi, or to pi / 2 for axes.
 
 ## Other rules
 - Axes or rotations cancel out when no single center is best, as with two axes at right angles, or
@@ -30,3 +39,5 @@
 - For a matrix that it accepts but that isn't quite orthonormal, `Rotation.from_matrix` returns a
   rotation near it.
 - Angles of a cone or a band outside 0 to pi are refused and not wrapped, which catches most degrees.
+- A report's margin keeps five digits for a spread as small as 1e-9 radians, and for a million
+  observations, whose report takes a few seconds at most.
