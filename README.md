@@ -72,6 +72,7 @@ Each has `draw(edit rng)`, `draws(edit rng, count)` and `density(value)`, and al
 These hold for every call that returns, with rounding included.
 - Every direction, axis and rotation quaternion has a squared length within 1e-14 (`unit_tolerance`) of 1.
 - A rotation never mirrors or stretches. Its matrix has a determinant within 1e-12 of 1, and is orthonormal to within 1e-12. `rotate_vector` multiplies by that matrix. That `rotate` points the same way is only tested.
+- Every entry of a rotation's matrix is from -1 to 1. It's exactly what the quaternion's formula gives wherever that's in this range.
 - `draws` returns exactly the number of draws asked for.
 - Every draw from a Region or a Fisher is within the angles that you gave, as `center.angle_to(draw)` measures them. This rule is checked on every draw, and one that rounding put outside is moved back in. That `angle_to` is right to 2e-15 radians, and doesn't round a tiny angle to 0, is only tested.
 - The `dot` of two directions is from -1 to 1. It's exactly the plain dot product wherever that's in this range, and within 1e-13 of it elsewhere.

@@ -70,3 +70,64 @@ proof fn errors_add_up(turned: F64, squares: F64, mixed: F64, original: F64) {
 
   claim (turned - original).abs() <= 1e-10
 }
+
+pub spec fn is_nearly_in_range(row: [F64; 3]) -> Bool {
+  row[0].abs() <= 1.0 + 1.5e-14 and row[1].abs() <= 1.0 + 1.5e-14 and row[2].abs() <= 1.0 + 1.5e-14
+}
+
+// Whether each entry has moved by no more than rounding, to somewhere from -1 to 1.
+pub spec fn is_nudged(from: [F64; 3], to: [F64; 3]) -> Bool {
+  is_nudge(from[0], to[0]) and is_nudge(from[1], to[1]) and is_nudge(from[2], to[2])
+}
+
+spec fn is_nudge(from: F64, to: F64) -> Bool {
+  from.abs() <= 1.01 and to.abs() <= 1.0 and (to - from).abs() <= 2e-14
+}
+
+pub proof fn stays_a_rotation(from: Matrix, to: Matrix) {
+  require is_nudged(from[0], to[0]), is_nudged(from[1], to[1]), is_nudged(from[2], to[2])
+  require (determinant(from) - 1.0).abs() <= 2e-13
+  require is_orthonormal(from, 2e-13), is_orthonormal(columns(from), 2e-13)
+
+  claim (determinant(to) - 1.0).abs() <= 1e-12
+  claim is_orthonormal(to, 1e-12) and is_orthonormal(columns(to), 1e-12)
+
+  determinant_barely_moves(from, to)
+  stays_orthonormal(from, to)
+  stays_orthonormal(columns(from), columns(to))
+}
+
+proof fn determinant_barely_moves(from: Matrix, to: Matrix) {
+  require is_nudged(from[0], to[0]), is_nudged(from[1], to[1]), is_nudged(from[2], to[2])
+
+  claim (determinant(to) - determinant(from)).abs() <= 7e-13
+
+  ([a, b, c], [p, q, r]) = (from, to)
+  minor_barely_moves(b[1], c[2], b[2], c[1], q[1], r[2], q[2], r[1])
+  minor_barely_moves(b[0], c[2], b[2], c[0], q[0], r[2], q[2], r[0])
+  minor_barely_moves(b[0], c[1], b[1], c[0], q[0], r[1], q[1], r[0])
+  term_barely_moves(a[0], b[1] * c[2] - b[2] * c[1], p[0], q[1] * r[2] - q[2] * r[1])
+  term_barely_moves(a[1], b[0] * c[2] - b[2] * c[0], p[1], q[0] * r[2] - q[2] * r[0])
+  term_barely_moves(a[2], b[0] * c[1] - b[1] * c[0], p[2], q[0] * r[1] - q[1] * r[0])
+}
+
+proof fn minor_barely_moves(a: F64, b: F64, c: F64, d: F64, p: F64, q: F64, r: F64, s: F64) {
+  require is_nudge(a, p), is_nudge(b, q), is_nudge(c, r), is_nudge(d, s)
+
+  claim (a * b - c * d).abs() <= 2.1 and (p * q - r * s).abs() <= 2.1
+  claim (p * q - r * s - (a * b - c * d)).abs() <= 1e-13
+}
+
+proof fn term_barely_moves(entry: F64, minor: F64, new_entry: F64, new_minor: F64) {
+  require is_nudge(entry, new_entry), minor.abs() <= 2.1, new_minor.abs() <= 2.1
+  require (new_minor - minor).abs() <= 1e-13
+
+  claim (new_entry * new_minor - entry * minor).abs() <= 2e-13
+}
+
+proof fn stays_orthonormal(from: Matrix, to: Matrix) {
+  require is_nudged(from[0], to[0]), is_nudged(from[1], to[1]), is_nudged(from[2], to[2])
+  require is_orthonormal(from, 2e-13)
+
+  claim is_orthonormal(to, 1e-12)
+}

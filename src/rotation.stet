@@ -1,11 +1,16 @@
 // Rotations in three dimensions. Space is right-handed, and a positive angle goes counterclockwise
 // as seen from the tip of its axis.
 
+part rotation_lemmas
+
 import math { pi, tau }
 import vectors { Vec3, vec3, vec4 }
 import ./circle { cosine_and_sine, cosine_and_sine_full_range, is_on_circle, scaled_circle }
 import ./direction { Direction, fine_length, normalize, ratio }
-import ./matrices { Matrix, columns, determinant, is_orthonormal, keeps_lengths, row_product }
+import ./matrices {
+  Matrix, columns, determinant, is_nearly_in_range, is_nudged, is_orthonormal, keeps_lengths,
+  row_product, stays_a_rotation,
+}
 import ./problems { InputProblem, length_is_far_off, math_is_inaccurate }
 import ./region { Fraction }
 
@@ -184,6 +189,32 @@ pub fn Rotation.matrix(self) -> Matrix {
   claim is_orthonormal(result, 1e-12)
   claim is_orthonormal(columns(result), 1e-12)
 
+  // Every entry is from -1 to 1, and one that the formula puts there is kept exactly.
+  spec plain = @plain_matrix()
+  claim every i in 0..3, j in 0..3 { -1.0 <= result[i][j] <= 1.0 }
+  claim every i in 0..3, j in 0..3 {
+    if -1.0 <= plain[i][j] <= 1.0 { identical(result[i][j], plain[i][j]) }
+  }
+
+  [top, middle, bottom] = @plain_matrix()
+  rows = [clamp_row(top), clamp_row(middle), clamp_row(bottom)]
+  proof entries_are_nearly_in_range(self)
+  proof stays_a_rotation(plain, rows)
+  rows
+}
+
+fn clamp_row(row: [F64; 3]) -> [F64; 3] {
+  claim if is_nearly_in_range(row) { is_nudged(row, result) }
+
+  [row[0].clamp(-1.0, 1.0), row[1].clamp(-1.0, 1.0), row[2].clamp(-1.0, 1.0)]
+}
+
+// The quaternion's length is only 1 to within rounding, which can carry an entry just past -1 or 1.
+fn Rotation.plain_matrix(self) -> Matrix {
+  claim (determinant(result) - 1.0).abs() <= 2e-13
+  claim is_orthonormal(result, 2e-13)
+  claim is_orthonormal(columns(result), 2e-13)
+
   (w, x, y, z) = (@w, @x, @y, @z)
   rows = [
     [w * w + x * x - y * y - z * z, 2.0 * (x * y - w * z), 2.0 * (x * z + w * y)],
@@ -197,17 +228,17 @@ pub fn Rotation.matrix(self) -> Matrix {
   prove w.abs() <= 1.01 and x.abs() <= 1.01 and y.abs() <= 1.01 and z.abs() <= 1.01
   prove (squared_length * squared_length - 1.0).abs() <= 3e-14
   prove (squared_length * squared_length * squared_length - 1.0).abs() <= 5e-14
-  prove (determinant(rows) - squared_length * squared_length * squared_length).abs() <= 9e-13
-  prove (row_product(rows[0], rows[0]) - squared_length * squared_length).abs() <= 5e-13
-  prove (row_product(rows[1], rows[1]) - squared_length * squared_length).abs() <= 5e-13
-  prove (row_product(rows[2], rows[2]) - squared_length * squared_length).abs() <= 5e-13
+  prove (determinant(rows) - squared_length * squared_length * squared_length).abs() <= 1e-13
+  prove (row_product(rows[0], rows[0]) - squared_length * squared_length).abs() <= 1e-13
+  prove (row_product(rows[1], rows[1]) - squared_length * squared_length).abs() <= 1e-13
+  prove (row_product(rows[2], rows[2]) - squared_length * squared_length).abs() <= 1e-13
   spec cs = columns(rows)
-  prove (row_product(cs[0], cs[0]) - squared_length * squared_length).abs() <= 5e-13
-  prove (row_product(cs[1], cs[1]) - squared_length * squared_length).abs() <= 5e-13
-  prove (row_product(cs[2], cs[2]) - squared_length * squared_length).abs() <= 5e-13
-  prove row_product(cs[0], cs[1]).abs() <= 1e-12
-  prove row_product(cs[0], cs[2]).abs() <= 1e-12
-  prove row_product(cs[1], cs[2]).abs() <= 1e-12
+  prove (row_product(cs[0], cs[0]) - squared_length * squared_length).abs() <= 1e-13
+  prove (row_product(cs[1], cs[1]) - squared_length * squared_length).abs() <= 1e-13
+  prove (row_product(cs[2], cs[2]) - squared_length * squared_length).abs() <= 1e-13
+  prove row_product(cs[0], cs[1]).abs() <= 2e-13
+  prove row_product(cs[0], cs[2]).abs() <= 2e-13
+  prove row_product(cs[1], cs[2]).abs() <= 2e-13
   rows
 }
 

@@ -14,6 +14,28 @@ test "a quarter turn about z takes x to y" {
   expect quarter.matrix()[1][0].is_near(1.0, 1e-15)
 }
 
+fn has_entries_in_range(turn: Rotation) -> Bool {
+  turn.matrix().all(row => row.all(entry => -1.0 <= entry <= 1.0))
+}
+
+test "a turn by any whole number of degrees has a matrix with entries from -1 to 1" {
+  axis = each(Direction.plus_z(), Direction(1.0, 0.0, 0.0), Direction(1.0, -1.0, 0.0))
+  for degrees in 0..360 {
+    expect has_entries_in_range(Rotation.about(axis, F64(degrees).to_radians()))
+  }
+}
+
+test "a turn that takes one axis to another has a matrix with entries from -1 to 1" (seed: u32) {
+  var rng = random.new(seed)
+  axes = [Direction(1.0, 0.0, 0.0), Direction(0.0, 1.0, 0.0), Direction.plus_z()]
+  for spun in axes {
+    for tipped in axes {
+      tip = Rotation.about(tipped, F64(rng.below(4)) * pi / 2.0)
+      expect has_entries_in_range(Rotation.about(spun, 10.0 * rng.normal()).then(tip))
+    }
+  }
+}
+
 test "a rotation agrees with Rodrigues' formula" (seed: u32) {
   var rng = random.new(seed)
   axis = any_direction(edit rng)
