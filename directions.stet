@@ -1,5 +1,5 @@
 // Draws random directions, headless axes and rotations in three dimensions, evenly or clustered
-// around a preferred one, with their densities and fits. All angles are in radians.
+// around a preferred one, with their densities, fits and reports. All angles are in radians.
 
 pub module
 
@@ -26,6 +26,7 @@ pub type Fraction = region.Fraction
 pub type Fisher = fisher.Fisher
 pub type Watson = watson.Watson
 pub type RotationFisher = rotation_fisher.RotationFisher
+pub type DirectionReport = fisher.DirectionReport
 pub type InputProblem = problems.InputProblem
 pub type FitProblem = problems.FitProblem
 

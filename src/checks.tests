@@ -64,6 +64,11 @@ pub fn has_digits_of(angle: F64, expected: F64) -> Bool {
   angle.is_near(expected, 1e-15 * expected + 1e-323)
 }
 
+// Returns whether a figure agrees with one that was rounded to six digits.
+pub fn rounds_to(figure: F64, expected: F64) -> Bool {
+  figure.is_near(expected, F64.pow(10.0, expected.log10().floor()) * 5e-6)
+}
+
 // Small whole numbers often give copies, opposites and ties, and look like no bell curve.
 pub type Part = Int where -2 <= it <= 2
 

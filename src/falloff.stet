@@ -28,6 +28,9 @@ pub const min_preference = 1e-12
 // This is the miss of about 1e-14 radians, which is near what rounding alone can cause.
 const min_miss = 1e-28
 
+// The weaker the preference, the more rounding moves the center, and that adds to the misses.
+pub fn has_no_spread(mean_miss: F64, preference: F64) -> Bool { mean_miss * preference <= min_miss }
+
 // Returns the mean of exp(-rate * miss) over even draws, which scales a density to add up to 1.
 pub fn Falloff.mean_height(self, rate: F64) -> F64 {
   kummer_of_negative(F64(@across) / 2.0, F64(@across + @along) / 2.0, rate)
@@ -89,8 +92,7 @@ pub fn Falloff.fit_rate(self, mean_miss: F64, preference: F64) -> F64 fails FitP
   claim if mean_miss * preference <= 1e-28 { fails FitProblem.no_spread } else { succeeds }
   claim if succeeds { 0.0 <= result <= 1e30 }
 
-  // The weaker the preference, the more rounding moves the center, and that adds to the misses.
-  if mean_miss * preference <= min_miss { fail :no_spread }
+  if has_no_spread(mean_miss, preference) { fail :no_spread }
 
   // The mean falls as the rate rises. Halving a range of bit patterns finds any size of rate to its
   // last digit in 64 steps.

@@ -1,5 +1,7 @@
 // The von Mises-Fisher distribution, a bell curve for spheres.
 
+part fisher_report
+
 import math { ExactSum, pi }
 import random { Rng }
 import vectors { Vec3, vec3 }
@@ -119,13 +121,18 @@ pub fn Fisher.fit(observations: [Direction]) -> Fisher fails FitProblem {
     succeeds and result.cone.has_limits(direction_of(average), 0.0, pi)
   }
 
+  (center, preference) = fit_center(observations)
+  rate = Falloff.direction.fit_rate(mean_miss(observations, center), preference)
+  Fisher { cone: Region.sphere_around(center), concentration: rate / 2.0 }
+}
+
+// Returns the direction of the observations' mean, and its length.
+fn fit_center(observations: [Direction]) -> (Direction, F64) fails FitProblem {
   if observations.is_empty() { fail :no_observations }
   mean = mean_vector(observations)
   preference = mean.length()
   if preference <= min_preference { fail :no_preferred_direction }
-  center = direction_of(mean)
-  rate = Falloff.direction.fit_rate(mean_miss(observations, center), preference)
-  Fisher { cone: Region.sphere_around(center), concentration: rate / 2.0 }
+  (direction_of(mean), preference)
 }
 
 fn direction_of(mean: Vec3<F64>) -> Direction { normalize(mean / mean.length()) }

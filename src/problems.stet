@@ -8,6 +8,7 @@ pub type InputProblem =
   | concentration_out_of_range
   | mirrors
   | stretches
+  | level_out_of_range
 
 InputProblem is Shown {
   fn text(self) -> Text {
@@ -20,6 +21,7 @@ InputProblem is Shown {
         "a concentration has to be from 0 to 1e30, or for axes from -1e30"
       :mirrors => "the matrix mirrors, so it isn't a rotation"
       :stretches => "the matrix stretches or shears, so it isn't a rotation"
+      :level_out_of_range => "a confidence level has to be strictly between 0 and 1, such as 0.95"
     }
   }
 }
@@ -41,7 +43,12 @@ pub fn math_is_inaccurate() -> never {
   panic("std's math functions are as accurate as their documentation says")
 }
 
-// Only the fits' claims leave this possible, since their sums and eigenvectors have no proofs.
+// Only fits and reports leave this possible, since their sums and eigenvectors have no proofs.
 pub fn length_is_far_off() -> never {
   panic("a vector is near unit length before its last scaling")
+}
+
+// Only reports leave this possible, for the same reason.
+pub fn fraction_is_far_off() -> never {
+  panic("a strength or a mean miss is within rounding of 0 to 1")
 }
