@@ -2,6 +2,7 @@
 // matrix, which is the mean of each vector's product with its own transpose.
 
 import math { ExactSum }
+import ./confidence { to_fraction }
 import ./falloff { min_preference }
 import ./problems { FitProblem }
 
@@ -20,6 +21,38 @@ pub fn find_center<T, n>(observations: [T], end: End, parts: fn(T) -> [F64; n]) 
   scores = List.filled_by(n, i => if end is :nearest { matrix[i][i] } else { -matrix[i][i] })
   best = clear_winner(scores) else fail :no_preferred_direction
   Center { line: lines[best], preference: lead(scores, best) }
+}
+
+// Returns the scatter matrix's eigenvalues, largest first. There has to be an observation.
+pub fn find_strengths<T, n>(observations: [T], parts: fn(T) -> [F64; n]) -> [F64; n] {
+  claim every strength in result { 0.0 <= strength <= 1.0 }
+
+  // Rounding the matrix's large entries swamps an eigenvalue under 1e-16. Measured again along its
+  // eigenvectors, small eigenvalues come from small entries, and keep their digits.
+  var matrix = scatter_matrix(observations, parts)
+  lines = diagonalize(edit matrix)
+  matrix = scatter_matrix(observations, seen => parts_along(lines, parts(seen)))
+  _ = diagonalize(edit matrix)
+
+  var strengths = [0.0; n]
+  for i in 0..n { strengths[i] = matrix[i][i] }
+  strengths.sort_by(strength => -strength)
+
+  // The total is 1 but for rounding. Dividing by it gives copies a strength of exactly 1.
+  total = math.sum(strengths)
+  for i in 0..n {
+    invariant every k in 0..i { 0.0 <= strengths[k] <= 1.0 }
+
+    strengths[i] = to_fraction(strengths[i] / total)
+  }
+
+  strengths
+}
+
+fn parts_along<n>(lines: [[F64; n]; n], vector: [F64; n]) -> [F64; n] {
+  var parts = [0.0; n]
+  for i in 0..n { parts[i] = math.dot(lines[i], vector) }
+  parts
 }
 
 // Returns the position of the highest score, unless rounding alone could have put it there.

@@ -26,3 +26,21 @@ test "the eigenvectors have unit length, however tiny some parts are" (seed: u32
   var matrix = scatter_matrix(rows, row => [row[0], row[1], row[2], row[3]])
   expect diagonalize(edit matrix).all(line => math.dot(line, line).is_near(1.0, 1e-14))
 }
+
+test "strengths come largest first, and tiny ones keep their digits in any frame" (seed: u32) {
+  var rng = random.new(seed)
+  (w, x, y, z) = (rng.normal(), rng.normal(), rng.normal(), rng.normal())
+
+  // These four are at right angles, and have the same length.
+  frame = [[w, x, y, z], [-x, w, -z, y], [-y, z, w, -x], [-z, -y, x, w]]
+  for sizes in [[1e-9, 1.0, 3e-9, 2e-9], [1e-4, 1e-9, 1.0, 1.0], [0.3, 0.5, 0.4, 0.5]] {
+    found = find_strengths([0, 1, 2, 3], i => {
+      [a, b, c, d] = frame[i]
+      [a * sizes[i], b * sizes[i], c * sizes[i], d * sizes[i]]
+    })
+
+    for i, size in sizes.sorted().reversed() {
+      expect (found[i] * math.dot(sizes, sizes) / (size * size)).is_near(1.0, 1e-9)
+    }
+  }
+}
