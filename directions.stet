@@ -27,6 +27,7 @@ pub type Fisher = fisher.Fisher
 pub type Watson = watson.Watson
 pub type RotationFisher = rotation_fisher.RotationFisher
 pub type DirectionReport = fisher.DirectionReport
+pub type AxisReport = watson.AxisReport
 pub type InputProblem = problems.InputProblem
 pub type FitProblem = problems.FitProblem
 

@@ -1,5 +1,7 @@
 // The Watson distribution, a bell curve for headless axes.
 
+part watson_report
+
 import math { pi }
 import random { Rng }
 import vectors { vec3 }
@@ -79,8 +81,7 @@ pub fn Watson.fit_cluster(observations: [Axis]) -> Watson fails FitProblem {
   claim if succeeds { 0.0 <= result.concentration <= 1e30 }
 
   (center, preference) = fit_center(observations, :nearest)
-  miss = math.sum_of(observations, seen => axis_miss(center, seen)) / F64(observations.size)
-  build(center, Falloff.axis.fit_rate(miss, preference))
+  build(center, Falloff.axis.fit_rate(mean_miss(observations, center, :nearest), preference))
 }
 
 // Returns the girdle that makes the observations likeliest. Its center is the pole of their plane,
@@ -92,13 +93,22 @@ pub fn Watson.fit_girdle(observations: [Axis]) -> Watson fails FitProblem {
   claim if succeeds { -1e30 <= result.concentration <= 0.0 }
 
   (pole, preference) = fit_center(observations, :farthest)
-  miss = math.sum_of(observations, seen => girdle_miss(pole, seen)) / F64(observations.size)
-  build(pole, -Falloff.girdle.fit_rate(miss, preference))
+  build(pole, -Falloff.girdle.fit_rate(mean_miss(observations, pole, :farthest), preference))
 }
 
 fn fit_center(observations: [Axis], end: End) -> (Axis, F64) fails FitProblem {
-  found =
-    find_center(observations, end, seen => [seen.direction.x, seen.direction.y, seen.direction.z])
+  found = find_center(observations, end, parts_of)
   [x, y, z] = found.line
   (Axis.along(normalize(vec3(x, y, z))), found.preference)
+}
+
+fn parts_of(axis: Axis) -> [F64; 3] { [axis.direction.x, axis.direction.y, axis.direction.z] }
+
+fn mean_miss(observations: [Axis], center: Axis, end: End) -> F64 {
+  total = match end {
+    :nearest => math.sum_of(observations, seen => axis_miss(center, seen))
+    :farthest => math.sum_of(observations, seen => girdle_miss(center, seen))
+  }
+
+  total / F64(observations.size)
 }

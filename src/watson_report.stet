@@ -1,0 +1,102 @@
+// Says how far to trust a fit of axes.
+
+part of watson
+
+import math { pi }
+import ./axis { Axis }
+import ./confidence { check_level, default_level, margin_angle }
+import ./falloff { Falloff, has_no_spread }
+import ./problems {
+  FitProblem, InputProblem, fraction_is_far_off, length_is_far_off, math_is_inaccurate,
+}
+import ./scatter { End, find_strengths }
+import ./tails { chi_squared_tail }
+
+pub type AxisReport {
+  pub readonly count: Size,
+  pub readonly center: Axis,
+  // These are the eigenvalues of the observations' mean outer product, largest first.
+  pub readonly strengths: [F64; 3],
+  // This is the chance that even scatter would look this orderly.
+  pub readonly chance: F64,
+  // The true center is within this angle of `center`, at the level that was asked for.
+  pub readonly margin: F64,
+}
+  claim every strength in @strengths { 0.0 <= strength <= 1.0 }
+  claim 0.0 <= @chance <= 1.0 and 0.0 <= @margin <= pi / 2.0
+
+// Says how far to trust `Watson.fit_cluster`. Observations with no spread get a report too.
+pub fn Watson.report_cluster(observations: [Axis], level: F64 = default_level) -> AxisReport
+    fails InputProblem | FitProblem {
+  claim never panics except [fraction_is_far_off, length_is_far_off, math_is_inaccurate]
+  claim terminates
+  claim if not (0.0 < level < 1.0) {
+    fails InputProblem.level_out_of_range
+  } else if Watson.fit_cluster(observations) returns fitted {
+    succeeds and identical(result.center, fitted.center)
+  } else if Watson.fit_cluster(observations) fails :no_spread {
+    succeeds and (observations.size == 1 or result.margin == 0.0)
+  } else if observations.is_empty() {
+    fails FitProblem.no_observations
+  } else {
+    fails FitProblem.no_preferred_direction
+  }
+
+  claim if succeeds { result.count == observations.size }
+  claim if succeeds and observations.size == 1 { result.margin == pi / 2.0 }
+
+  report_on(observations, :nearest, level)
+}
+
+// Says how far to trust `Watson.fit_girdle`. Observations that lie in one plane get a report too.
+pub fn Watson.report_girdle(observations: [Axis], level: F64 = default_level) -> AxisReport
+    fails InputProblem | FitProblem {
+  claim never panics except [fraction_is_far_off, length_is_far_off, math_is_inaccurate]
+  claim terminates
+  claim if not (0.0 < level < 1.0) {
+    fails InputProblem.level_out_of_range
+  } else if Watson.fit_girdle(observations) returns fitted {
+    succeeds and identical(result.center, fitted.center)
+  } else if Watson.fit_girdle(observations) fails :no_spread {
+    succeeds and (observations.size <= 2 or result.margin == 0.0)
+  } else if observations.is_empty() {
+    fails FitProblem.no_observations
+  } else {
+    fails FitProblem.no_preferred_direction
+  }
+
+  claim if succeeds { result.count == observations.size }
+  claim if succeeds and observations.size <= 2 { result.margin == pi / 2.0 }
+
+  report_on(observations, :farthest, level)
+}
+
+fn report_on(observations: [Axis], end: End, level: F64) -> AxisReport
+    fails InputProblem | FitProblem {
+  check_level(level)
+  (center, preference) = fit_center(observations, end)
+  count = observations.size
+  strengths = find_strengths(observations, parts_of)
+  [first, second, third] = strengths
+
+  // A cluster's miss is also 1 - first, but that loses a tight one's digits.
+  (kind, measured, gap) = match end {
+    :nearest => (Falloff.axis, second + third, first - second)
+    :farthest => (Falloff.girdle, third, second - third)
+  }
+
+  miss = if has_no_spread(mean_miss(observations, center, end), preference) {
+    0.0
+  } else {
+    measured
+  }
+
+  unevenness = math.sum_of(strengths, strength => (strength - 1.0 / 3.0).powi(2))
+  AxisReport {
+    count,
+    center,
+    strengths,
+    chance: chi_squared_tail(5, 7.5 * F64(count) * unevenness),
+    margin: margin_angle(kind, count, level, miss, gap),
+  }
+}

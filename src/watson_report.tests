@@ -1,0 +1,86 @@
+import math { pi }
+import random
+import ./axis { Axis }
+import ./checks { rounds_to }
+
+fn axes(rows: [[F64; 3]]) -> List<Axis> { rows.map(row => Axis(row[0], row[1], row[2])) }
+
+test "a report on a cluster of axes" {
+  cluster = axes([
+    [7.0, 0.0, 24.0],
+    [7.0, 0.0, -24.0],
+    [0.0, 5.0, 12.0],
+    [0.0, 5.0, -12.0],
+    [0.0, 0.0, 1.0],
+  ])
+  report = Watson.report_cluster(cluster)
+  expect report.count == 5 and report.center == Axis(0.0, 0.0, 1.0)
+  for i, strength in [0.909468, 0.0591716, 0.03136] {
+    expect rounds_to(report.strengths[i], strength)
+  }
+
+  expect rounds_to(report.chance, 0.00219918)
+  expect rounds_to(report.margin, 0.351717)
+}
+
+test "a report on a girdle of axes" {
+  girdle = axes([
+    [24.0, 0.0, 7.0],
+    [24.0, 0.0, -7.0],
+    [0.0, 1.0, 0.0],
+    [1.0, 1.0, 0.0],
+    [1.0, -1.0, 0.0],
+    [1.0, 0.0, 0.0],
+  ])
+  report = Watson.report_girdle(girdle)
+  expect report.count == 6 and report.center == Axis(0.0, 0.0, 1.0)
+  for i, strength in [0.640533, 0.333333, 0.0261333] {
+    expect rounds_to(report.strengths[i], strength)
+  }
+
+  expect rounds_to(report.chance, 0.131055)
+  expect rounds_to(report.margin, 0.574580)
+}
+
+test "two axes say nothing of their plane's margin, and a third in it gives 0" {
+  (count, chance, margin) = each((2, 0.282647, pi / 2.0), (3, 0.415880, 0.0))
+  flat = axes([[1.0, 0.0, 0.0], [1.0, 1.0, 0.0], [0.0, 1.0, 0.0]])
+  report = Watson.report_girdle(flat[..count])
+  expect report.center == Axis(0.0, 0.0, 1.0) and report.margin == margin
+  expect rounds_to(report.chance, chance)
+  expect Watson.fit_girdle(flat[..count]) fails :no_spread
+}
+
+test "copies of an axis get a report as a cluster, and cancel out as a girdle" (seed: u32) {
+  var rng = random.new(seed)
+  seen = Watson.even().draw(edit rng)
+  for (count, margin) in [(1, pi / 2.0), (2, 0.0), (7, 0.0)] {
+    copies = List.filled(count, seen)
+    report = Watson.report_cluster(copies)
+    expect report.center.angle_to(seen) < 1e-15
+    expect report.strengths[0] == 1.0 and report.margin == margin
+    expect Watson.report_girdle(copies) fails :no_preferred_direction
+  }
+}
+
+test "axes that barely prefer their center have the widest margin" {
+  crossed = axes([[1.0, 1e-9, 0.0], [0.0, 1.0, 0.0], [0.0, 0.0, 1.0]])
+  for report in [Watson.report_cluster(crossed), Watson.report_girdle(crossed)] {
+    expect report.margin == pi / 2.0 and report.chance.is_near(1.0, 1e-15)
+  }
+}
+
+expect Watson.report_cluster([
+  Axis(1.0, 0.0, 0.0),
+  Axis(0.0, 1.0, 0.0),
+]) fails :no_preferred_direction
+
+expect Watson.report_cluster([]) fails :no_observations
+expect Watson.report_girdle([]) fails :no_observations
+
+test "a bad level is refused, whatever the axes" {
+  level = each(0.0, 1.0, 95.0, F64.nan())
+  observations = List.filled_by(each(0, 1, 3), i => Axis(1.0, F64(i), F64(i * i)))
+  expect Watson.report_cluster(observations, level) fails :level_out_of_range
+  expect Watson.report_girdle(observations, level) fails :level_out_of_range
+}
