@@ -28,6 +28,7 @@ pub type Watson = watson.Watson
 pub type RotationFisher = rotation_fisher.RotationFisher
 pub type DirectionReport = fisher.DirectionReport
 pub type AxisReport = watson.AxisReport
+pub type RotationReport = rotation_fisher.RotationReport
 pub type InputProblem = problems.InputProblem
 pub type FitProblem = problems.FitProblem
 

@@ -1,5 +1,7 @@
 // The isotropic matrix Fisher distribution, a bell curve for rotations.
 
+part rotation_report
+
 import math { pi }
 import random { Rng }
 import ./direction { Direction }
@@ -76,9 +78,18 @@ pub fn RotationFisher.fit(observations: [Rotation]) -> RotationFisher fails FitP
   claim (fails FitProblem.no_observations) == observations.is_empty()
   claim if succeeds { 0.0 <= result.concentration <= 1e30 }
 
-  found = find_center(observations, :nearest, seen => [seen.w, seen.x, seen.y, seen.z])
+  (center, preference) = fit_center(observations)
+  build(center, Falloff.rotation.fit_rate(mean_miss(observations, center), preference) / 2.0)
+}
+
+fn fit_center(observations: [Rotation]) -> (Rotation, F64) fails FitProblem {
+  found = find_center(observations, :nearest, parts_of)
   [w, x, y, z] = found.line
-  center = rescale(w, x, y, z)
-  mean_miss = math.sum_of(observations, seen => miss(center, seen)) / F64(observations.size)
-  build(center, Falloff.rotation.fit_rate(mean_miss, found.preference) / 2.0)
+  (rescale(w, x, y, z), found.preference)
+}
+
+fn parts_of(turn: Rotation) -> [F64; 4] { [turn.w, turn.x, turn.y, turn.z] }
+
+fn mean_miss(observations: [Rotation], center: Rotation) -> F64 {
+  math.sum_of(observations, seen => miss(center, seen)) / F64(observations.size)
 }

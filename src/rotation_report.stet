@@ -1,0 +1,65 @@
+// Says how far to trust a fit of rotations.
+
+part of rotation_fisher
+
+import math { pi }
+import ./confidence { check_level, default_level, margin_angle }
+import ./falloff { has_no_spread }
+import ./problems {
+  FitProblem, InputProblem, fraction_is_far_off, length_is_far_off, math_is_inaccurate,
+}
+import ./rotation { Rotation }
+import ./scatter { find_strengths }
+import ./tails { chi_squared_tail }
+
+pub type RotationReport {
+  pub readonly count: Size,
+  pub readonly center: Rotation,
+  // These are the eigenvalues of the quaternions' mean outer product, largest first.
+  pub readonly strengths: [F64; 4],
+  // This is the chance that even scatter would look this orderly.
+  pub readonly chance: F64,
+  // The true center is within this angle of `center`, at the level that was asked for.
+  pub readonly margin: F64,
+}
+  claim every strength in @strengths { 0.0 <= strength <= 1.0 }
+  claim 0.0 <= @chance <= 1.0 and 0.0 <= @margin <= pi
+
+// Says how far to trust `RotationFisher.fit`. Observations with no spread get a report too.
+pub fn RotationFisher.report(observations: [Rotation], level: F64 = default_level) -> RotationReport
+    fails InputProblem | FitProblem {
+  claim never panics except [fraction_is_far_off, length_is_far_off, math_is_inaccurate]
+  claim terminates
+  claim if not (0.0 < level < 1.0) {
+    fails InputProblem.level_out_of_range
+  } else if RotationFisher.fit(observations) returns fitted {
+    succeeds and identical(result.center, fitted.center)
+  } else if RotationFisher.fit(observations) fails :no_spread {
+    succeeds and (observations.size == 1 or result.margin == 0.0)
+  } else if observations.is_empty() {
+    fails FitProblem.no_observations
+  } else {
+    fails FitProblem.no_preferred_direction
+  }
+
+  claim if succeeds { result.count == observations.size }
+  claim if succeeds and observations.size == 1 { result.margin == pi }
+
+  check_level(level)
+  (center, preference) = fit_center(observations)
+  count = observations.size
+  strengths = find_strengths(observations, parts_of)
+  [first, second, third, fourth] = strengths
+
+  // This is also 1 - first, but that loses a tight cluster's digits.
+  measured = second + third + fourth
+  spread = if has_no_spread(mean_miss(observations, center), preference) { 0.0 } else { measured }
+  unevenness = math.sum_of(strengths, strength => (strength - 0.25).powi(2))
+  RotationReport {
+    count,
+    center,
+    strengths,
+    chance: chi_squared_tail(9, 12.0 * F64(count) * unevenness),
+    margin: 2.0 * margin_angle(:rotation, count, level, spread, first - second),
+  }
+}

@@ -1,0 +1,43 @@
+import math { pi }
+import random
+import ./checks { rounds_to }
+import ./rotation { Rotation }
+
+test "a report on a cluster of rotations" {
+  report = RotationFisher.report([
+    Rotation.from_quaternion(24.0, 7.0, 0.0, 0.0),
+    Rotation.from_quaternion(24.0, -7.0, 0.0, 0.0),
+    Rotation.from_quaternion(24.0, 0.0, 7.0, 0.0),
+    Rotation.from_quaternion(-24.0, 0.0, 7.0, 0.0),
+    Rotation.from_quaternion(24.0, 0.0, 0.0, 7.0),
+    Rotation.from_quaternion(24.0, 0.0, 0.0, -7.0),
+  ])
+  expect report.count == 6 and report.center.angle_to(Rotation.identity()) == 0.0
+  expect rounds_to(report.strengths[0], 0.9216)
+  expect report.strengths[1..].all(strength => rounds_to(strength, 0.0261333))
+  expect rounds_to(report.chance, 1.89839e-6)
+  expect rounds_to(report.margin, 0.484575)
+}
+
+test "copies of a rotation have a margin of 0, and one alone has the widest" (seed: u32) {
+  var rng = random.new(seed)
+  seen = RotationFisher.even().draw(edit rng)
+  for (count, margin) in [(1, pi), (2, 0.0), (7, 0.0)] {
+    report = RotationFisher.report(List.filled(count, seen))
+    expect report.center.angle_to(seen) < 3e-15
+    expect report.strengths[0] == 1.0 and report.margin == margin
+  }
+}
+
+test "rotations a half turn apart get no report" {
+  half_turn = Rotation.from_quaternion(0.0, 1.0, 2.0, 3.0)
+  expect RotationFisher.report([Rotation.identity(), half_turn]) fails :no_preferred_direction
+}
+
+expect RotationFisher.report([]) fails :no_observations
+
+test "a bad level is refused, whatever the rotations" {
+  level = each(0.0, 1.0, 95.0, F64.nan())
+  observations = List.filled_by(each(0, 1, 3), i => Rotation.from_quaternion(9.0, F64(i), 0.0, 0.0))
+  expect RotationFisher.report(observations, level) fails :level_out_of_range
+}
