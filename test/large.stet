@@ -1,6 +1,8 @@
 // Draws and fits a million of each kind, which shows a bias that's too small for the other tests.
+// It also reports on a million of each.
 
 import directions { Axis, Direction, Fisher, Region, Rotation, RotationFisher, Watson }
+import math { pi }
 import random
 
 const count = 1_000_000
@@ -30,6 +32,38 @@ fn axes_cancel_out(observations: [Axis]) -> Bool {
   false
 }
 
+fn confirm_margin(what: Str, margin: F64, expected: F64) {
+  confirm("the margin of {what}", (margin / expected).is_near(1.0, 5e-6))
+}
+
+// Every observation is 1e-9 radians from its center or its plane, so the margins are known.
+fn confirm_reports(turn: Rotation) {
+  spread = 1e-9
+  ring = List.filled_by(count, i => Direction.from_angles(pi / 2.0, 2.0 * pi * F64(i) / F64(count)))
+
+  // For so many, g is -ln(0.05) / count.
+  expected = spread * (F64.ln(20.0) / F64(count)).sqrt()
+  tight = ring.map(spoke => turn.rotate(Direction(spoke.x, spoke.y, 1.0 / spread)))
+  confirm_margin("directions", Fisher.report(tight).margin, expected)
+  confirm_margin(
+    "axes",
+    Watson.report_cluster(tight.map(seen => Axis.along(seen))).margin,
+    expected,
+  )
+
+  // A girdle's g is twice that, and its second strength is a half.
+  flat = List.filled_by(count, i => {
+    height = if i % 2 == 0 { spread } else { -spread }
+    Axis.along(turn.rotate(Direction(ring[i].x, ring[i].y, height)))
+  })
+
+  confirm_margin("a girdle", Watson.report_girdle(flat).margin, 2.0 * expected)
+
+  // With 3 and 2,999,997 degrees of freedom, F is 2.604912.
+  turns = RotationFisher.report(ring.map(spoke => turn.then(Rotation.about(spoke, spread))))
+  confirm_margin("rotations", turns.margin, spread * (2.604912 / F64(count)).sqrt())
+}
+
 fn main() {
   var rng = random.new(1)
   center = Direction(2.0, -3.0, 6.0)
@@ -57,4 +91,6 @@ fn main() {
   turn = Rotation.about(center, 2.0)
   turns = RotationFisher.fit(RotationFisher(turn, 4.0).draws(edit rng, count))
   confirm_fit("rotations", turns.center.angle_to(turn), turns.concentration / 4.0)
+
+  confirm_reports(turn)
 }
