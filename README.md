@@ -1,5 +1,5 @@
 # directions
-A Stet package that draws random directions, headless axes and rotations in three dimensions, evenly or clustered around a preferred one. It gives their densities, and fits a center and a concentration to observations.
+A Stet package that draws random directions, headless axes and rotations in three dimensions, evenly or clustered around a preferred one. It gives their densities, fits a center and a concentration to observations, and says how far to trust that center.
 
 Add it to your project with `stet add PATH/TO/THIS/FOLDER geo/directions`, and then:
 
@@ -52,6 +52,61 @@ Each has `draw(edit rng)`, `draws(edit rng, count)` and `density(value)`, and al
 - **Fits** are by maximum likelihood, which overestimates the concentration of a small sample. They fail with `:no_preferred_direction` if the observations cancel out, `:no_spread` if the concentration would be infinite, and `:no_observations` for an empty list.
 - **Limits** come from the precision of an F64. A concentration's size is at most 1e30, and a band is at least 1e-12 radians wide. A cone may be as narrow as 0. Bad settings fail with an `InputProblem`.
 
+## Reports
+Pure noise gets a center too, so ask for a report before you trust one.
+
+```stet
+import geo/directions { Direction, Fisher }
+
+fn main() {
+  // The magnetism of five rock samples.
+  samples = [
+    Direction(7.0, 0.0, 24.0),
+    Direction(-7.0, 0.0, 24.0),
+    Direction(0.0, 7.0, 24.0),
+    Direction(0.0, -7.0, 24.0),
+    Direction(0.0, 0.0, 1.0),
+  ]
+  report = Fisher.report(samples) catch problem {
+    Console.print("{problem}")
+    return
+  }
+
+  Console.print("mean of {report.count}: {report.center}")  // (0, 0, 1)
+  Console.print("chance from noise: {report.chance.to_fixed(4)}")  // 0.0028
+  Console.print("α95: {report.margin.to_degrees().to_fixed(1)} degrees")  // 15.6
+  if report.precision is some(precision) { Console.print("precision: {precision.round()}") }  // 25
+}
+```
+
+Each report takes a confidence level as its second argument, which is 0.95 unless you give one.
+
+| Field | What it is |
+|-|-|
+| `count` | the number of observations, n |
+| `center` | the center, exactly as the fit gives it |
+| `strength` | for directions, the length r of their mean |
+| `strengths` | for axes and rotations, the eigenvalues e1 ≥ e2 ≥ … of the mean outer product of their unit vectors or quaternions |
+| `chance` | the chance that even scatter would look this orderly, which is the chi-squared upper tail of the statistic below |
+| `margin` | the angle from `center` within which the true center lies, at that level |
+| `cone` | for directions, the cone of confidence, a Region that you can draw from |
+| `precision` | for directions, geologists' (n − 1)/(n − nr), or none if they have no spread |
+
+With p = 1 − level, the margin comes from an angle h. F is the value that the F distribution with 3 and 3(n − 1) degrees of freedom exceeds with probability p.
+
+| Ask with | It returns | Statistic | Degrees of freedom | sin² h | g | Margin |
+|-|-|-|-|-|-|-|
+| `Fisher.report` | `DirectionReport` | 3n r² | 3 | g (1 − r)/(2r) | p^(−1/(n − 1)) − 1 | 2h |
+| `Watson.report_cluster` | `AxisReport` | 7.5n Σ(e − 1/3)² | 5 | g (1 − e1)/(e1 − e2) | p^(−1/(n − 1)) − 1 | h |
+| `Watson.report_girdle` | `AxisReport` | 7.5n Σ(e − 1/3)² | 5 | g e3/(e2 − e3) | p^(−2/(n − 2)) − 1 | h |
+| `RotationFisher.report` | `RotationReport` | 12n Σ(e − 1/4)² | 9 | g (1 − e1)/(e1 − e2) | F/(n − 1) | 2h |
+
+- **The widest margin** has an h of π/2. You get it where sin² h would pass 1, for a single observation, and for a girdle of two.
+- **Observations with no spread** get a report, though their fit refuses them. Their margin is 0, unless they're that few.
+- **Failures.** A level that isn't strictly between 0 and 1 fails with the InputProblem `:level_out_of_range`, whatever the observations. An empty list, and observations that cancel out, fail as in the fit. A girdle of one axis cancels out.
+- **The chance runs high for small samples,** so they look more like noise than they are.
+- **The margin can be too narrow where the concentration's size is under about 3.**
+
 ## Values
 | Type | Make one with | Use it by |
 |-|-|-|
@@ -63,8 +118,8 @@ Each has `draw(edit rng)`, `draws(edit rng, count)` and `density(value)`, and al
 
 ## What it doesn't do
 - A cluster's cone is always around the cluster's own center.
-- Observations "cancel out" only if they do so exactly, apart from rounding. A fit makes no test of significance, so scattered observations get a center and a low concentration.
-- A fit takes its observations to come from the whole sphere. If a cone cut them off, it overstates their concentration, and its draws can fall outside that cone.
+- Observations "cancel out" only if they do so exactly, apart from rounding. A fit makes no test of significance, so scattered observations get a center and a low concentration. A report's `chance` is that test.
+- A fit or a report takes its observations to come from the whole sphere. If a cone cut them off, a fit overstates their concentration, and its draws can fall outside that cone.
 - You choose between `fit_cluster` and `fit_girdle`, and neither refuses observations for having the other shape. But axes within about 1e-6 radians of each other favor no one plane, so `fit_girdle` says that they cancel out.
 - `from_matrix` needs three decimals, and may refuse a matrix that's rounded to two.
 
@@ -80,14 +135,18 @@ These hold for every call that returns, with rounding included.
 - A cone, a band or a concentration is accepted exactly when it's within the limits above, with angles from 0 to π. A vector or a quaternion is accepted exactly when it's finite and not 0. `from_matrix` accepts just those matrices that don't mirror, and whose rows are orthonormal to within 0.01.
 - `Fisher.fit` says that directions cancel out exactly when the mean that it finds is no longer than 1e-12. It refuses others only if there are none, or they have no spread, which is under about 2e-14 radians. Finding the mean and the spread is only tested.
 - Every fit ends, and its concentration is within the limits. That it finds the right center and concentration is only tested.
+- A report refuses a bad level. At any other, it fails just as its fit does, except that it accepts observations with no spread. Where the fit succeeds, the report has exactly its center.
+- No number in a report is NaN. Strengths and chances are from 0 to 1, and a margin is from 0 to π, or to π/2 for axes. This rule is checked on every call, and a strength or a chance that rounding put just outside is moved back in. That the figures are right is only tested.
+- A single observation, or a girdle of two, has the widest margin if it gets a report. Any more that have no spread have a margin of 0. Two or more directions have a precision exactly when their fit succeeds, and a cone of confidence has just its report's center and margin.
 
 ### Panics
-No index or sum in the package can fail. Besides the range of your own numbers, it checks two things at run time, and panics if either is false. No input is known to make one false.
+No index or sum in the package can fail. Besides the range of your own numbers, it checks three things at run time, and panics if one is false. No input is known to make one false.
 
 | The check | The calls that depend on it |
 |-|-|
-| Results from `sin`, `cos`, `atan2`, `expm1` and `log1p`, which the prover can't follow, make sense. | Making or fitting a Fisher, making a Region, `about`, and every `draw`, `draws`, `at` and `even_at` |
-| The center that a fit finds is near unit length. | The fits |
+| Results from functions such as `sin`, `atan2`, `log1p` and `erfc`, which the prover can't follow, make sense. | Making or fitting a Fisher, making a Region, `about`, the reports, and every `draw`, `draws`, `at` and `even_at` |
+| The center that a fit finds is near unit length. | The fits and the reports |
+| Strengths and spreads are within rounding of 0 to 1. | The reports |
 
 Making a direction is proved never to panic. So are `from_quaternion`, `from_matrix`, `then`, `inverse`, `rotate` and a rotation's `angle_to`.
 
@@ -100,6 +159,8 @@ Watson and RotationFisher draw by rejection, in a loop that isn't proved to end.
 - `even_at` turns evenly spread numbers into evenly spread rotations, and reaches each one once.
 - Fits recover the distribution that was drawn from, and are likelier than rivals near and far.
 - Axes and rotations that cancel out are reported, and those with a preference just over 1e-12 get the center and concentration that theory gives.
+- Reports give the figures in the tables above. Margins keep five digits for a spread of 1e-9 radians, and for a million observations, whose report takes under a second.
+- The 95% margin holds the true center in at least 94% of samples, and even scatter gets a chance under 0.05 in at most 6%. test/coverage.stet tries samples of 2 to 50, at concentrations of size 10 to 1e18.
 - Making, combining and applying directions and rotations gives the right ones.
 - Rejection keeps over 40% of its tries.
 - test/large.stet fits a million draws of each kind, and test/shapes.stet compares a million with the textbook's distribution.

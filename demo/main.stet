@@ -23,6 +23,11 @@ fn describe_magnetism(samples: [Direction]) {
 
   tilt = degrees(cluster.center().angle_to(Direction.plus_z()))
   Console.print("Rock samples: {tilt} from vertical, concentration {cluster.concentration.round()}")
+
+  report = Fisher.report(samples)
+  Console.print(
+    "Their alpha 95 is {degrees(report.margin)}, with a chance of {report.chance.to_fixed(3)}"
+  )
 }
 
 // The fibers in a sheet lie near its plane, and have no heads.
