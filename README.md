@@ -152,7 +152,7 @@ Making a direction is proved never to panic. So are `from_quaternion`, `from_mat
 
 Watson and RotationFisher draw by rejection, in a loop that isn't proved to end.
 
-`stet add` repeats some of these proofs, which takes about half a minute.
+`stet add` repeats some of these proofs, which takes about two minutes the first time.
 
 ## What's only tested
 - Draws follow their densities, and go evenly around their center at every distance from it. The densities add up to 1 and agree with textbook formulas. Draws are tried at concentrations from 0 to 1e18.

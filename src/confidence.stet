@@ -39,6 +39,14 @@ pub fn margin_angle(
   angle
 }
 
+// Importers prove these claims again, and inside a whole report that takes too long.
+pub fn doubled(angle: F64) -> F64 {
+  claim if 0.0 <= angle <= pi / 2.0 { 0.0 <= result <= pi }
+  claim if angle == 0.0 { result == 0.0 } else if angle == pi / 2.0 { result == pi }
+
+  angle + angle
+}
+
 // Returns the README's g. Subtracting 1 from a power would lose the digits of a large sample.
 fn widening(kind: Falloff, spare: F64, level: F64) -> F64 {
   surprise = -(-level).log1p()

@@ -3,7 +3,7 @@
 part of fisher
 
 import math { pi }
-import ./confidence { check_level, default_level, margin_angle, to_fraction }
+import ./confidence { check_level, default_level, doubled, margin_angle, to_fraction }
 import ./direction { Direction }
 import ./falloff { has_no_spread }
 import ./problems {
@@ -59,7 +59,7 @@ pub fn Fisher.report(observations: [Direction], level: F64 = default_level) -> D
 
   // Twice the miss is 1 - length with all its digits, so this gives copies a strength of exactly 1.
   strength = to_fraction(length / (length + 2.0 * miss))
-  margin = 2.0 * margin_angle(:direction, count, level, miss, strength)
+  margin = doubled(margin_angle(:direction, count, level, miss, strength))
   DirectionReport {
     count,
     center,

@@ -3,7 +3,7 @@
 part of rotation_fisher
 
 import math { pi }
-import ./confidence { check_level, default_level, margin_angle }
+import ./confidence { check_level, default_level, doubled, margin_angle }
 import ./falloff { has_no_spread }
 import ./problems {
   FitProblem, InputProblem, fraction_is_far_off, length_is_far_off, math_is_inaccurate,
@@ -60,6 +60,6 @@ pub fn RotationFisher.report(observations: [Rotation], level: F64 = default_leve
     center,
     strengths,
     chance: chi_squared_tail(9, 12.0 * F64(count) * unevenness),
-    margin: 2.0 * margin_angle(:rotation, count, level, spread, first - second),
+    margin: doubled(margin_angle(:rotation, count, level, spread, first - second)),
   }
 }

@@ -25,23 +25,17 @@ pub fn chi_squared_tail(degrees: u8, statistic: F64) -> F64 {
 // Returns the value that an F variable with 3 and `degrees` degrees of freedom stays under, with
 // probability `level`. `degrees` is at least 3.
 pub fn f_quantile(degrees: F64, level: F64) -> F64 {
-  claim terminates
-
-  // Halving a range of bit patterns finds a value of any size. No level under 1 gives over 1e11.
-  var low = F64.bits(0.0), high = F64.bits(1e12)
-  while low + 1 < high {
-    decreases high - low
-
-    middle = low + (high - low) / 2
-    odds = 3.0 * F64.from_bits(middle) / degrees
-    if is_under_beta_quantile(1.5, degrees / 2.0, odds, level) {
-      low = middle
-    } else {
-      high = middle
+  // Settling one bit at a time finds a value of any size. No level under 1 gives over 1e11.
+  var found: u64 = 0
+  for bit in reverse 0..63 {
+    trial = found | (u64(1) << bit)
+    value = F64.from_bits(trial)
+    if value < 1e12 and is_under_beta_quantile(1.5, degrees / 2.0, 3.0 * value / degrees, level) {
+      found = trial
     }
   }
 
-  F64.from_bits(high)
+  F64.from_bits(found)
 }
 
 // Returns whether a beta variable is under odds / (1 + odds) with less than `level` probability.
