@@ -11,6 +11,14 @@ proof fn can_be_normalized(v: Vec3<F64>) {
   claim can_normalize(v)
 }
 
+internal proof fn is_as_long_as_a_direction(v: Vec3<F64>, unit: Direction) {
+  require (v.length_squared() - unit.vector().length_squared()).abs() <= 1e-10
+
+  claim can_normalize(v)
+
+  can_be_normalized(v)
+}
+
 proof fn basis_is_orthonormal(x: F64, y: F64, z: F64, side: F64, scale: F64) {
   require x.abs() <= 1.01, y.abs() <= 1.01, z.abs() <= 1.01, scale.abs() <= 1.01
   require (x * x + y * y + z * z - 1.0).abs() <= 1e-14

@@ -6,7 +6,7 @@ part rotation_lemmas
 import math { pi, tau }
 import vectors { Vec3, vec3, vec4 }
 import ./circle { cosine_and_sine, cosine_and_sine_full_range, is_on_circle, scaled_circle }
-import ./direction { Direction, fine_length, normalize, ratio }
+import ./direction { Direction, fine_length, is_as_long_as_a_direction, normalize, ratio }
 import ./matrices {
   Matrix, columns, determinant, is_nearly_in_range, is_nudged, is_orthonormal, keeps_lengths,
   row_product, stays_a_rotation,
@@ -260,7 +260,9 @@ pub fn Rotation.rotate(self, direction: Direction) -> Direction {
 
   turned = @rotate_vector(direction.vector())
   prove direction.x.abs() <= 1.01 and direction.y.abs() <= 1.01 and direction.z.abs() <= 1.01
-  prove (turned.length_squared() - 1.0).abs() <= 1e-5
+
+  // Without this lemma, the search gets lost in the matrix's entries.
+  proof is_as_long_as_a_direction(turned, direction)
   normalize(turned)
 }
 
