@@ -15,8 +15,6 @@ internal proof fn is_as_long_as_a_direction(v: Vec3<F64>, unit: Direction) {
   require (v.length_squared() - unit.vector().length_squared()).abs() <= 1e-10
 
   claim can_normalize(v)
-
-  can_be_normalized(v)
 }
 
 proof fn basis_is_orthonormal(x: F64, y: F64, z: F64, side: F64, scale: F64) {

@@ -93,6 +93,8 @@ pub proof fn stays_a_rotation(from: Matrix, to: Matrix) {
   claim is_orthonormal(to, 1e-12) and is_orthonormal(columns(to), 1e-12)
 
   determinant_barely_moves(from, to)
+
+  // The same argument covers the rows and the columns.
   stays_orthonormal(from, to)
   stays_orthonormal(columns(from), columns(to))
 }
@@ -106,9 +108,6 @@ proof fn determinant_barely_moves(from: Matrix, to: Matrix) {
   minor_barely_moves(b[1], c[2], b[2], c[1], q[1], r[2], q[2], r[1])
   minor_barely_moves(b[0], c[2], b[2], c[0], q[0], r[2], q[2], r[0])
   minor_barely_moves(b[0], c[1], b[1], c[0], q[0], r[1], q[1], r[0])
-  term_barely_moves(a[0], b[1] * c[2] - b[2] * c[1], p[0], q[1] * r[2] - q[2] * r[1])
-  term_barely_moves(a[1], b[0] * c[2] - b[2] * c[0], p[1], q[0] * r[2] - q[2] * r[0])
-  term_barely_moves(a[2], b[0] * c[1] - b[1] * c[0], p[2], q[0] * r[1] - q[1] * r[0])
 }
 
 proof fn minor_barely_moves(a: F64, b: F64, c: F64, d: F64, p: F64, q: F64, r: F64, s: F64) {
@@ -116,13 +115,6 @@ proof fn minor_barely_moves(a: F64, b: F64, c: F64, d: F64, p: F64, q: F64, r: F
 
   claim (a * b - c * d).abs() <= 2.1 and (p * q - r * s).abs() <= 2.1
   claim (p * q - r * s - (a * b - c * d)).abs() <= 1e-13
-}
-
-proof fn term_barely_moves(entry: F64, minor: F64, new_entry: F64, new_minor: F64) {
-  require is_nudge(entry, new_entry), minor.abs() <= 2.1, new_minor.abs() <= 2.1
-  require (new_minor - minor).abs() <= 1e-13
-
-  claim (new_entry * new_minor - entry * minor).abs() <= 2e-13
 }
 
 proof fn stays_orthonormal(from: Matrix, to: Matrix) {

@@ -30,6 +30,7 @@ proof fn products_are_nearly_in_range(a: F64, b: F64, c: F64, d: F64) {
   claim (2.0 * (a * b + c * d)).abs() <= 1.0 + 1.5e-14
   claim (2.0 * (a * b - c * d)).abs() <= 1.0 + 1.5e-14
 
+  // Twice a product is at most the sum of the two squares.
   prove (2.0 * (a * b)).abs() <= a * a + b * b + 1e-15
   prove (2.0 * (c * d)).abs() <= c * c + d * d + 1e-15
 }

@@ -40,11 +40,7 @@ pub fn find_strengths<T, n>(observations: [T], parts: fn(T) -> [F64; n]) -> [F64
 
   // The total is 1 but for rounding. Dividing by it gives copies a strength of exactly 1.
   total = math.sum(strengths)
-  for i in 0..n {
-    invariant every k in 0..i { 0.0 <= strengths[k] <= 1.0 }
-
-    strengths[i] = to_fraction(strengths[i] / total)
-  }
+  for i in 0..n { strengths[i] = to_fraction(strengths[i] / total) }
 
   strengths
 }
