@@ -1,11 +1,8 @@
 # Notes
 
 ## Open questions
-- **Should a girdle of one axis get a report?** A single observation is to have the widest margin,
-  but `fit_girdle` says that one axis cancels out. Rule 12 is taken to win, so its report fails too.
-- **Is a margin of 0 right for a very narrow fan of axes?** If they fan out by under about 1e-5
-  radians, `fit_girdle` finds no spread even when they're 1e-9 radians off their plane. The report
-  follows the fit, and gives 0 in place of the formula's five digits.
+- **What should an odd count of balanced draws give?** The list is to be made of pairs, but rule 3
+  asks for exactly the count. Rule 3 is taken to win, so the list ends with a draw that has no twin.
 
 ## Rules that must always hold
 1. Every direction and axis has unit length, within the stated tolerance.
@@ -24,6 +21,9 @@
     or for neither.
 13. No number in a report is NaN. Strengths and chances are from 0 to 1, and a margin is from 0 to
     pi, or to pi / 2 for axes.
+14. In balanced draws, a twin is within 1e-12 radians of its draw turned half a circle about the
+    center.
+15. Each balanced draw, taken alone, follows the density that's reported for it.
 
 ## Other rules
 - Axes or rotations cancel out when no single center is best, as with two axes at right angles, or
@@ -40,4 +40,6 @@
   rotation near it.
 - Angles of a cone or a band outside 0 to pi are refused and not wrapped, which catches most degrees.
 - A report's margin keeps five digits for a spread as small as 1e-9 radians, and for a million
-  observations, whose report takes a few seconds at most.
+  observations, whose report takes a few seconds at most. The exception is a fan of axes so narrow
+  that its fit finds no spread, whose margin is 0.
+- Pairs of balanced draws are independent of each other, and the same seed gives the same list.
