@@ -19,6 +19,25 @@ test "a report on a cluster of rotations" {
   expect rounds_to(report.margin, 0.484575)
 }
 
+// No two strengths are equal here, so a margin from the wrong ones would show.
+test "a report on rotations that spread more one way than another" {
+  report = RotationFisher.report([
+    Rotation.from_quaternion(4.0, 3.0, 0.0, 0.0),
+    Rotation.from_quaternion(4.0, -3.0, 0.0, 0.0),
+    Rotation.from_quaternion(12.0, 0.0, 5.0, 0.0),
+    Rotation.from_quaternion(12.0, 0.0, -5.0, 0.0),
+    Rotation.from_quaternion(24.0, 0.0, 0.0, 7.0),
+    Rotation.from_quaternion(24.0, 0.0, 0.0, -7.0),
+  ])
+  expect report.center.angle_to(Rotation.identity()) == 0.0
+  for i, strength in [0.804557, 0.12, 0.0493097, 0.0261333] {
+    expect rounds_to(report.strengths[i], strength)
+  }
+
+  expect rounds_to(report.chance, 0.000462084)
+  expect rounds_to(report.margin, 0.896206)
+}
+
 test "copies of a rotation have a margin of 0, and one alone has the widest" (seed: u32) {
   var rng = random.new(seed)
   seen = RotationFisher.even().draw(edit rng)
