@@ -103,6 +103,7 @@ With p = 1 − level, the margin comes from an angle h. F is the value that the 
 
 - **The widest margin** has an h of π/2. You get it where sin² h would pass 1, for a single observation, and for a girdle of two.
 - **Observations with no spread** get a report, though their fit refuses them. Their margin is 0, unless they're that few.
+- **A very narrow fan of axes can get a girdle's margin of 0,** though it isn't quite flat. The fit finds no spread when the fan's typical angle from its middle, times that from its plane, is under about 1e-14. So a fan under about 1e-5 radians gets 0 even when its axes are 1e-9 radians off their plane.
 - **Failures.** A level that isn't strictly between 0 and 1 fails with the InputProblem `:level_out_of_range`, whatever the observations. An empty list, and observations that cancel out, fail as in the fit. A girdle of one axis cancels out.
 - **The chance runs high for small samples,** so they look more like noise than they are.
 - **The margin can be too narrow where the concentration's size is under about 3.**
@@ -159,7 +160,7 @@ Watson and RotationFisher draw by rejection, in a loop that isn't proved to end.
 - `even_at` turns evenly spread numbers into evenly spread rotations, and reaches each one once.
 - Fits recover the distribution that was drawn from, and are likelier than rivals near and far.
 - Axes and rotations that cancel out are reported, and those with a preference just over 1e-12 get the center and concentration that theory gives.
-- Reports give the figures in the tables above. Margins keep five digits for a spread of 1e-9 radians, and for a million observations, whose report takes under a second.
+- Reports give the figures in the tables above. Margins keep five digits for a spread of 1e-9 radians, except in a very narrow fan, and for a million observations, whose report takes under a second.
 - The 95% margin holds the true center in at least 94% of samples, and even scatter gets a chance under 0.05 in at most 6%. test/coverage.stet tries samples of 2 to 50, at concentrations of size 10 to 1e18.
 - Making, combining and applying directions and rotations gives the right ones.
 - Rejection keeps over 40% of its tries.

@@ -87,3 +87,13 @@ test "a thin girdle's margin keeps five digits, even in a narrow fan" (seed: u32
     expect has_five_digits(margin, t / fan * F64.sqrt(19.0))
   }
 }
+
+test "a fan so narrow that its fit finds no spread has a margin of 0" (seed: u32) {
+  var rng = random.new(seed)
+  for (fan, t) in [(0.9e-5, 1e-9), (2e-6, 4e-9), (1e-3, 0.9e-11)] {
+    rows = [[1.0, fan, t], [1.0, fan, -t], [1.0, -fan, t], [1.0, -fan, -t]]
+    four = turned_at_random(rows, edit rng).map(seen => Axis.along(seen))
+    expect Watson.fit_girdle(four) fails :no_spread
+    expect Watson.report_girdle(four).margin == 0.0
+  }
+}
