@@ -56,6 +56,24 @@ pub fn has_repeats(values: [F64]) -> Bool {
   any i in 1..sorted.size { sorted[i] - sorted[i - 1] < 1e-7 }
 }
 
+// Returns the first, third, fifth and so on for a `start` of 0, and the others for 1.
+pub fn every_other<T: Copy>(values: [T], start: Int) -> List<T> {
+  List.filled_by((values.size - start + 1) / 2, i => values[2 * i + start])
+}
+
+// Returns whether each pair of unit vectors is half a circle apart around `center`, to within
+// 1e-12. Their parts along it then match, and their parts across it cancel.
+pub fn is_in_pairs(center: Vec3<F64>, draws: [Vec3<F64>]) -> Bool {
+  every i in 1..draws.size by 2 {
+    along = center.dot(draws[i] - draws[i - 1])
+    along.hypot(center.cross(draws[i] + draws[i - 1]).length()) <= 1e-12
+  }
+}
+
+pub fn share_where<T>(values: [T], holds: fn(T) -> Bool) -> F64 {
+  F64(values.count(holds)) / F64(values.size)
+}
+
 // Returns an angle under 1e-9 radians, of any size down to the smallest F64.
 pub fn tiny_angle(edit rng: random.Rng) -> F64 { F64.pow(2.0, -30.0 - 1044.0 * rng.float()) }
 
@@ -84,6 +102,14 @@ test "the check tells spokes and spirals from an even spread" {
   expect goes_evenly_around(up, spread_by((_, turn) => turn))
   expect not goes_evenly_around(up, spread_by((_, turn) => (turn * 8.0).floor() / 8.0))
   expect not goes_evenly_around(up, spread_by((polar, _) => polar))
+}
+
+test "the check tells a twin from a copy, an opposite, a mirror image and a near miss" {
+  (up, draw) = (vec3(0.0, 0.0, 1.0), vec3(0.48, 0.64, 0.6))
+  expect is_in_pairs(up, [draw, vec3(-0.48, -0.64, 0.6)])
+  for wrong in [draw, draw * -1.0, vec3(-0.48, 0.64, 0.6), vec3(-0.48 + 2e-12, -0.64, 0.6)] {
+    expect not is_in_pairs(up, [draw, wrong])
+  }
 }
 
 fn spread_by(turn_at: fn(F64, F64) -> F64) -> List<Vec3<F64>> {

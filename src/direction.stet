@@ -77,6 +77,23 @@ pub fn Direction.opposite(self) -> Direction {
   Direction { x: -@x, y: -@y, z: -@z }
 }
 
+// Returns this direction turned half a circle about `center`.
+internal fn Direction.twin_about(self, center: Direction) -> Direction {
+  claim never panics
+  claim are_twins(center, self, result)
+
+  normalize(center.vector() * (2.0 * center.vector().dot(@vector())) - @vector())
+}
+
+// Whether `twin` is `draw` turned half a circle about `center`. With each part this near, the angle
+// between them is under 1e-12 radians.
+pub spec fn are_twins(center: Direction, draw: Direction, twin: Direction) -> Bool {
+  along = center.x * draw.x + center.y * draw.y + center.z * draw.z
+  (twin.x - (2.0 * along * center.x - draw.x)).abs() <= 2e-13
+    and (twin.y - (2.0 * along * center.y - draw.y)).abs() <= 2e-13
+    and (twin.z - (2.0 * along * center.z - draw.z)).abs() <= 2e-13
+}
+
 // Returns the cosine of the angle between the two directions, from -1 to 1.
 pub fn Direction.dot(self, other: Direction) -> F64 {
   spec plain = @x * other.x + @y * other.y + @z * other.z

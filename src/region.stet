@@ -3,7 +3,7 @@
 import math { pi }
 import random { Rng }
 import ./circle { cosine_and_sine, is_on_circle }
-import ./direction { Direction, tiny }
+import ./direction { Direction, are_twins, tiny }
 import ./problems { InputProblem, math_is_inaccurate }
 
 pub type Fraction = F64 where 0.0 <= it <= 1.0
@@ -169,4 +169,52 @@ pub fn Region.draws(self, edit rng: Rng, count: Size) -> List<Direction> {
   claim every direction in result { @contains(direction) }
 
   List.filled_by(count, _ => @draw(edit rng))
+}
+
+// Returns pairs of a fresh draw and its twin, which is that draw turned half a circle about the
+// center. With an odd count, the last draw has no twin.
+pub fn Region.balanced_draws(self, edit rng: Rng, count: Size) -> List<Direction> {
+  claim never panics except [math_is_inaccurate]
+  claim result.size == count
+  claim every direction in result { @contains(direction) }
+  claim is_balanced(@center, result)
+
+  var draws = List<Direction>()
+  draws.reserve(count)
+  while draws.size < count {
+    depth = rng.float()
+    (draw, twin) = @pair_at(depth, rng.float())
+    draws.push(draw)
+    if draws.size < count { draws.push(twin) }
+  }
+
+  draws
+}
+
+// Whether the second, fourth, sixth and so on are each the twin of the draw before.
+pub spec fn is_balanced(center: Direction, draws: [Direction]) -> Bool {
+  every i in 1..draws.size {
+    if i % 2 == 1 { are_twins(center, draws[i - 1], draws[i]) }
+  }
+}
+
+// Like `at`, with the draw's twin. If rounding puts either outside, both are moved, since moving
+// just one could part them.
+fn Region.pair_at(self, depth: Fraction, turn: Fraction) -> (Direction, Direction) {
+  claim never panics except [math_is_inaccurate]
+  claim @contains(result.0) and @contains(result.1)
+  claim are_twins(@center, result.0, result.1)
+
+  for pull in pulls {
+    (cosine, sine) = @shares.angle_at(depth + (0.5 - depth) * pull)
+    prove is_on_circle(cosine, sine)
+    draw = @center.tilted(cosine, sine, turn)
+    twin = draw.twin_about(@center)
+    if @contains(draw) and @contains(twin) { return (draw, twin) }
+  }
+
+  // In a band, the last pull leaves hundreds of rounding errors to each edge. So this is a cone
+  // that's narrower than one, and its center is its own twin.
+  if not @contains(@center) { math_is_inaccurate() }
+  (@center, @center)
 }

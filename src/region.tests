@@ -1,4 +1,7 @@
-import ./checks { azimuth, circle_length, follows, goes_evenly_around, is_even, tiny_angle }
+import ./checks {
+  azimuth, circle_length, every_other, follows, goes_evenly_around, is_even, is_in_pairs,
+  share_where, tiny_angle,
+}
 
 fn centers() -> List<Direction> {
   [
@@ -144,3 +147,121 @@ test "bad angles are refused" {
 
 expect Region.band(Direction.plus_z(), 1.0, 1.0) fails :band_too_thin
 expect Region.band(Direction.plus_z(), 2.0, 1.0) fails :band_too_thin
+
+test "around +z, balanced draws are all new, and a twin negates x and y" (seed: u32) {
+  var rng = random.new(seed)
+  for region in [Region.cone(Direction.plus_z(), 0.3), Region.sphere()] {
+    draws = region.balanced_draws(edit rng, 1000)
+    (fresh, twins) = (every_other(draws, 0), every_other(draws, 1))
+    expect Set.of(fresh.map(draw => (draw.x.bits(), draw.y.bits()))).size == 500
+    for i, draw in fresh {
+      expect twins[i].angle_to(Direction(-draw.x, -draw.y, draw.z)) <= 1e-12
+    }
+  }
+}
+
+test "a band's twins are turned about its pole" {
+  var rng = random.new(each(0..5))
+  pole = Direction(2.0, -3.0, 6.0)
+  draws = Region.band(pole, 1.0, 2.0).balanced_draws(edit rng, 20_000)
+  for pair in draws.chunks(2) {
+    turned = pole.vector() * (2.0 * pole.dot(pair[0])) - pair[0].vector()
+    expect (pair[1].vector() - turned).length() <= 1e-12
+  }
+
+  expect share_where(draws, draw => pole.angle_to(draw) <= 1.25).is_near(0.235, 0.025)
+}
+
+// Estimates the light from a lamp on ground that's tilted by 45 degrees.
+fn light_from(lamp: Region, rays: [Direction]) -> F64 {
+  ground = Direction(1.0, 0.0, 1.0) catch _ { panic("it's finite") }
+  math.sum_of(rays, ray => ray.dot(ground) / lamp.density(ray)) / F64(rays.size)
+}
+
+test "balanced rays find the light from a lamp" {
+  var rng = random.new(each(0..5))
+  lamp = Region.cone(Direction.plus_z(), F64.to_radians(30.0))
+  expect light_from(lamp, lamp.balanced_draws(edit rng, 10_000)).is_near(0.5554, 0.002)
+}
+
+test "balancing 16 rays cuts the typical error from 6.8% to 1.4%" {
+  var rng = random.new(21)
+  lamp = Region.cone(Direction.plus_z(), F64.to_radians(30.0))
+  exact = pi / 4.0 / F64.sqrt(2.0)
+  var ordinary = 0.0, balanced = 0.0
+  for _ in 0..4000 {
+    ordinary += (light_from(lamp, lamp.draws(edit rng, 16)) / exact - 1.0).powi(2)
+    balanced += (light_from(lamp, lamp.balanced_draws(edit rng, 16)) / exact - 1.0).powi(2)
+  }
+
+  expect (ordinary / 4000.0).sqrt().is_near(0.068, 0.003)
+  expect (balanced / 4000.0).sqrt().is_near(0.014, 0.001)
+}
+
+test "a seed gives the same balanced draws, and any count gives the first of them" (seed: u32) {
+  cone = Region.cone(Direction.plus_z(), 0.3)
+  var rng = random.new(seed)
+  draws = cone.balanced_draws(edit rng, 100)
+  expect draws.size == 100 and is_in_pairs(cone.center.vector(), draws.map(draw => draw.vector()))
+  for count in [0, 1, 2, 3, 99, 100] {
+    var again = random.new(seed)
+    expect cone.balanced_draws(edit again, count) == draws[..count]
+  }
+}
+
+// This is what makes pairs independent, within a list and from one list to the next.
+test "each pair starts with the generator's next ordinary draw" (seed: u32) {
+  var rng = random.new(seed), ordinary = random.new(seed)
+  band = Region.band(Direction(2.0, -3.0, 6.0), 0.5, 2.0)
+  for count in [0, 6, 3, 2] {
+    fresh = every_other(band.balanced_draws(edit rng, count), 0)
+    expect fresh == band.draws(edit ordinary, fresh.size)
+  }
+}
+
+test "fresh draws follow the density, and so do twins" {
+  (low, high) = each((0.0, pi), (0.0, 1e-9), (1.4, 1.7), (1.0, 1.0 + 1.001e-12), (pi - 1e-6, pi))
+  var rng = random.new(22)
+  center = Direction(2.0, -3.0, 6.0)
+  region = Region.band(center, low, high)
+  draws = every_other(region.balanced_draws(edit rng, 8000), each(0, 1))
+  expect goes_evenly_around(center.vector(), draws.map(draw => draw.vector()))
+
+  depths = draws.map(draw => center.angle_to(draw) - low)
+  density = region.density(draws[0])
+  expect follows(depths, 0.0, high - low, depth => density * circle_length(low + depth))
+}
+
+fn Region.holds_pairs(self, draws: [Direction]) -> Bool {
+  draws.all(draw => @min_angle <= @center.angle_to(draw) <= @max_angle)
+    and is_in_pairs(@center.vector(), draws.map(draw => draw.vector()))
+}
+
+test "a pair on the edge stays inside, and stays a pair" (seed: u32) {
+  var rng = random.new(seed)
+  center = Region.sphere().draw(edit rng)
+  anywhere = 3.14 * rng.float()
+  for (low, high) in [
+    (0.0, 1.001e-12),
+    (anywhere, anywhere + 1.001e-12),
+    (pi - 1.001e-12, pi),
+    (tiny_angle(edit rng), pi - 1e-9),
+    (0.0, pi),
+  ] {
+    region = Region.band(center, low, high)
+    for depth in [0.0, 1.0] {
+      (draw, twin) = region.pair_at(depth, rng.float())
+      expect region.holds_pairs([draw, twin])
+    }
+  }
+}
+
+test "a cone that's narrower than rounding still holds its pairs" (seed: u32, count: u8) {
+  var rng = random.new(seed)
+  center = Region.sphere().draw(edit rng)
+  for angle in [0.0, 5e-324, tiny_angle(edit rng), 1e-17, 3e-16, 1e-15, 1e-14] {
+    cone = Region.cone(center, angle)
+    draws = cone.balanced_draws(edit rng, count)
+    expect draws.size == count and cone.holds_pairs(draws)
+  }
+}
