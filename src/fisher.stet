@@ -8,7 +8,7 @@ import vectors { Vec3, vec3 }
 import ./direction { Direction, normalize }
 import ./falloff { Falloff, max_concentration, min_preference }
 import ./problems { FitProblem, InputProblem, length_is_far_off, math_is_inaccurate }
-import ./region { Fraction, Region }
+import ./region { Fraction, Region, is_balanced }
 
 // The density is proportional to exp(concentration * cos(angle from the center)) inside `cone`, and
 // is 0 outside it.
@@ -62,13 +62,18 @@ pub fn Fisher.at(self, depth: Fraction, turn: Fraction) -> Direction {
   claim never panics except [math_is_inaccurate]
   claim @cone.contains(result)
 
+  @cone.at(@depth_in_cone(depth), turn)
+}
+
+// Turns a fraction of the draws into the fraction of the cone's area that holds them.
+fn Fisher.depth_in_cone(self, depth: Fraction) -> Fraction {
   // A depth of 1 is the edge, which rounding would make the formula miss after a steep fall.
   fall = @fall()
-  if fall < negligible_fall or depth == 1.0 { return @cone.at(depth, turn) }
+  if fall < negligible_fall or depth == 1.0 { return depth }
 
   // Near a depth of 1, rounding can carry this past the edge.
   drop = min(fall_for_loss(depth * loss_from_fall(fall)), fall)
-  @cone.at(drop / fall, turn)
+  drop / fall
 }
 
 // Returns the fraction of a density that's lost when its logarithm falls this far.
@@ -102,6 +107,17 @@ pub fn Fisher.draws(self, edit rng: Rng, count: Size) -> List<Direction> {
   claim every direction in result { @cone.contains(direction) }
 
   List.filled_by(count, _ => @draw(edit rng))
+}
+
+// Returns pairs of a fresh draw and its twin, which is that draw turned half a circle about the
+// center. With an odd count, the last draw has no twin.
+pub fn Fisher.balanced_draws(self, edit rng: Rng, count: Size) -> List<Direction> {
+  claim never panics except [math_is_inaccurate]
+  claim result.size == count
+  claim every direction in result { @cone.contains(direction) }
+  claim is_balanced(@center(), result)
+
+  @cone.balanced_draws_by(edit rng, count, depth => @depth_in_cone(depth))
 }
 
 // Returns the cluster that makes the observations likeliest, over the whole sphere.

@@ -1,4 +1,7 @@
-import ./checks { Part, azimuth, circle_length, follows, goes_evenly_around, tiny_angle }
+import ./checks {
+  Part, azimuth, circle_length, every_other, follows, goes_evenly_around, is_in_pairs, share_where,
+  tiny_angle,
+}
 
 test "the density is the textbook's" {
   concentration = each(1e-9, 0.5, 3.0, 200.0)
@@ -107,6 +110,54 @@ test "any cluster that's accepted draws inside its cone" (seed: u32, size: F64, 
   draws = cluster.draws(edit rng, count)
   expect draws.size == count
   expect draws.all(draw => center.angle_to(draw) <= max_angle and cluster.density(draw) > 0.0)
+}
+
+test "a cluster's balanced draws have its spread, and their mean is its center" {
+  (concentration, max_angle, near, share) = each((20.0, pi, 0.3, 0.591), (5.0, 0.5, 0.25, 0.314))
+  var rng = random.new(each(0..3))
+  center = Direction(1.0, 2.0, 2.0)
+  draws = Fisher(center, concentration, max_angle).balanced_draws(edit rng, 20_000)
+  expect share_where(draws, draw => center.angle_to(draw) <= near).is_near(share, 0.025)
+  expect Fisher.fit(draws).center().angle_to(center) <= 1e-12
+}
+
+test "fresh draws follow the density, and so do twins" {
+  concentration = each(0.0, 0.7, 1e4, 1e20)
+  max_angle = each(pi, 0.4, 1e-10)
+  var rng = random.new(23)
+  center = Direction(-1.0, 4.0, -8.0)
+  both = Fisher(center, concentration, max_angle).balanced_draws(edit rng, 6000)
+
+  upright = Fisher(Direction.plus_z(), concentration, max_angle)
+  reach = min(max_angle, 8.0 / concentration.sqrt())
+  for draws in [every_other(both, 0), every_other(both, 1)] {
+    expect goes_evenly_around(center.vector(), draws.map(draw => draw.vector()))
+    expect follows(draws.map(draw => center.angle_to(draw)), 0.0, reach, angle => {
+      upright.density(Direction.from_angles(angle, 0.0) catch _ { panic("it's finite") })
+        * circle_length(angle)
+    })
+  }
+}
+
+test "each pair starts with the generator's next ordinary draw" (seed: u32) {
+  var rng = random.new(seed), ordinary = random.new(seed)
+  cluster = Fisher(Direction(-1.0, 4.0, -8.0), 3.0, 2.0)
+  for count in [0, 6, 3, 2] {
+    fresh = every_other(cluster.balanced_draws(edit rng, count), 0)
+    expect fresh == cluster.draws(edit ordinary, fresh.size)
+  }
+}
+
+test "any cluster draws pairs inside its cone" (seed: u32, count: u8) {
+  var rng = random.new(seed)
+  center = Region.sphere().draw(edit rng)
+  for concentration in [0.0, F64.pow(1e30, rng.float()), max_concentration] {
+    max_angle = pi * rng.float().powi(20)
+    cluster = Fisher(center, concentration, max_angle)
+    draws = cluster.balanced_draws(edit rng, count)
+    expect draws.size == count and is_in_pairs(center.vector(), draws.map(draw => draw.vector()))
+    expect draws.all(draw => center.angle_to(draw) <= max_angle and cluster.density(draw) > 0.0)
+  }
 }
 
 test "there's no density outside the cone" {

@@ -179,10 +179,24 @@ pub fn Region.balanced_draws(self, edit rng: Rng, count: Size) -> List<Direction
   claim every direction in result { @contains(direction) }
   claim is_balanced(@center, result)
 
+  @balanced_draws_by(edit rng, count, depth => depth)
+}
+
+// `depth_for` turns an evenly spread number into each pair's depth in this region.
+internal fn Region.balanced_draws_by(
+  self,
+  edit rng: Rng,
+  count: Size,
+  depth_for: pure fn(Fraction) -> Fraction,
+) -> List<Direction> {
+  claim result.size == count
+  claim every direction in result { @contains(direction) }
+  claim is_balanced(@center, result)
+
   var draws = List<Direction>()
   draws.reserve(count)
   while draws.size < count {
-    depth = rng.float()
+    depth = depth_for(rng.float())
     (draw, twin) = @pair_at(depth, rng.float())
     draws.push(draw)
     if draws.size < count { draws.push(twin) }
