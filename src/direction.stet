@@ -82,7 +82,14 @@ internal fn Direction.twin_about(self, center: Direction) -> Direction {
   claim never panics
   claim are_twins(center, self, result)
 
-  normalize(center.vector() * (2.0 * center.vector().dot(@vector())) - @vector())
+  // Together, the two lean to no side of the center.
+  spec lean = center.vector().cross(@vector() + result.vector())
+  claim lean.x.abs() <= 1e-12 and lean.y.abs() <= 1e-12 and lean.z.abs() <= 1e-12
+
+  turned = center.vector() * (2.0 * center.vector().dot(@vector())) - @vector()
+  proof half_turn_keeps_length(center, self)
+  proof normalizing_barely_moves(turned)
+  normalize(turned)
 }
 
 // Whether `twin` is `draw` turned half a circle about `center`. With each part this near, the angle

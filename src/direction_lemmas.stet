@@ -17,6 +17,35 @@ internal proof fn is_as_long_as_a_direction(v: Vec3<F64>, unit: Direction) {
   claim can_normalize(v)
 }
 
+proof fn half_turn_keeps_length(center: Direction, draw: Direction) {
+  spec (c, d) = (center.vector(), draw.vector())
+  spec along = c.dot(d)
+  spec turned = c * (2.0 * along) - d
+  claim (turned.length_squared() - 1.0).abs() <= 3e-13
+
+  prove c.x.abs() <= 1.01 and c.y.abs() <= 1.01 and c.z.abs() <= 1.01
+  prove d.x.abs() <= 1.01 and d.y.abs() <= 1.01 and d.z.abs() <= 1.01
+  prove along.abs() <= 1.01
+
+  // The squared length gains only this, which is 0 but for rounding.
+  gain = 4.0 * along * along * (c.length_squared() - 1.0)
+  prove gain.abs() <= 4.2e-14
+  prove (turned.length_squared() - d.length_squared() - gain).abs() <= 2e-13
+}
+
+proof fn normalizing_barely_moves(v: Vec3<F64>) {
+  require (v.length_squared() - 1.0).abs() <= 3e-13
+
+  spec length = (v.x * v.x + v.y * v.y + v.z * v.z).sqrt()
+  claim can_normalize(v)
+  claim (v.x / length - v.x).abs() <= 2e-13
+  claim (v.y / length - v.y).abs() <= 2e-13
+  claim (v.z / length - v.z).abs() <= 2e-13
+
+  prove v.x.abs() <= 1.01 and v.y.abs() <= 1.01 and v.z.abs() <= 1.01
+  prove (length - 1.0).abs() <= 1.6e-13
+}
+
 proof fn basis_is_orthonormal(x: F64, y: F64, z: F64, side: F64, scale: F64) {
   require x.abs() <= 1.01, y.abs() <= 1.01, z.abs() <= 1.01, scale.abs() <= 1.01
   require (x * x + y * y + z * z - 1.0).abs() <= 1e-14

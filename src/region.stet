@@ -196,6 +196,9 @@ internal fn Region.balanced_draws_by(
   var draws = List<Direction>()
   draws.reserve(count)
   while draws.size < count {
+    invariant draws.size == count or draws.size < count and draws.size % 2 == 0
+    invariant is_balanced(@center, draws)
+
     depth = depth_for(rng.float())
     (draw, twin) = @pair_at(depth, rng.float())
     draws.push(draw)
