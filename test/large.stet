@@ -1,5 +1,5 @@
 // Draws and fits a million of each kind, which shows a bias that's too small for the other tests.
-// It also reports on a million of each.
+// It also reports on a million of each, and checks a million balanced draws.
 
 import directions { Axis, Direction, Fisher, Region, Rotation, RotationFisher, Watson }
 import math { pi }
@@ -64,6 +64,16 @@ fn confirm_reports(turn: Rotation) {
   confirm_margin("rotations", turns.margin, spread * (2.604912 / F64(count)).sqrt())
 }
 
+fn confirm_pairs(what: Str, region: Region, draws: [Direction]) {
+  confirm("the count of {what}", draws.size == count)
+  confirm("the edges of {what}", draws.all(draw => region.contains(draw)))
+
+  half_turn = Rotation.about(region.center, pi)
+  for pair in draws.chunks(2) {
+    confirm("a twin in {what}", half_turn.rotate(pair[0]).angle_to(pair[1]) <= 1e-12)
+  }
+}
+
 fn main() {
   var rng = random.new(1)
   center = Direction(2.0, -3.0, 6.0)
@@ -93,4 +103,11 @@ fn main() {
   confirm_fit("rotations", turns.center.angle_to(turn), turns.concentration / 4.0)
 
   confirm_reports(turn)
+
+  // Rounding puts some of these twins outside, so that their pairs have to be moved.
+  for region in [Region.band(center, 1.0, 1.0 + 2e-12), Region.cone(center, 1e-15)] {
+    confirm_pairs("a thin region", region, region.balanced_draws(edit rng, count))
+  }
+
+  confirm_pairs("a cluster", fisher.cone, fisher.balanced_draws(edit rng, count))
 }

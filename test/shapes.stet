@@ -45,6 +45,16 @@ fn confirm_around(what: Str, center: Direction, draws: [Direction]) {
   confirm("around {what}", azimuths, -pi, pi, _ => 1.0)
 }
 
+// A draw and its twin aren't independent, so the fresh draws and the twins are tested apart.
+fn confirm_balanced(what: Str, region: Region, draws: [Direction], height: fn(F64) -> F64) {
+  for start in 0..2 {
+    half = List.filled_by(draws.size / 2, i => draws[2 * i + start])
+    cosines = half.map(draw => draw.dot(region.center))
+    confirm(what, cosines, region.max_angle.cos(), region.min_angle.cos(), height)
+    confirm_around(what, region.center, half)
+  }
+}
+
 fn main() {
   var rng = random.new(2)
   center = Direction(2.0, -3.0, -6.0)
@@ -84,4 +94,11 @@ fn main() {
     confirm("rotations' axes", pivots.map(pivot => pivot.z), -1.0, 1.0, _ => 1.0)
     confirm_around("rotations' axes", Direction.plus_z(), pivots)
   }
+
+  band = Region.band(center, 0.5, 2.0)
+  confirm_balanced("a balanced band", band, band.balanced_draws(edit rng, count), _ => 1.0)
+
+  cluster = Fisher(center, 2.0, 1.0)
+  pairs = cluster.balanced_draws(edit rng, count)
+  confirm_balanced("a balanced cluster", cluster.cone, pairs, cosine => (2.0 * cosine).exp())
 }
