@@ -52,6 +52,31 @@ Each has `draw(edit rng)`, `draws(edit rng, count)` and `density(value)`, and al
 - **Fits** are by maximum likelihood, which overestimates the concentration of a small sample. They fail with `:no_preferred_direction` if the observations cancel out, `:no_spread` if the concentration would be infinite, and `:no_observations` for an empty list.
 - **Limits** come from the precision of an F64. A concentration's size is at most 1e30, and a band is at least 1e-12 radians wide. A cone may be as narrow as 0. Bad settings fail with an `InputProblem`.
 
+## Balanced draws
+A few rays often fall more to one side of a lamp. `balanced_draws(edit rng, count)`, on a Region or a Fisher, follows each fresh draw with its twin, which is that draw turned half a circle about the center. A band's center is its pole, and the whole sphere's is +z.
+
+```stet
+import math
+import random
+import geo/directions { Direction, Region }
+
+fn main() {
+  var rng = random.new(7)
+  lamp = Region.cone(Direction.plus_z(), F64.to_radians(30.0))
+  ground = Direction(1.0, 0.0, 1.0)
+
+  // These are 8 pairs. The typical error is 1.4%, where 16 ordinary draws give 6.8%.
+  rays = lamp.balanced_draws(edit rng, 16)
+  light = math.sum_of(rays, ray => ray.dot(ground) / lamp.density(ray)) / F64(rays.size)
+  Console.print("{light.to_fixed(2)}")  // about 0.56
+}
+```
+
+- **Each draw, taken alone, follows `density`.** Pairs are independent of each other, and the same seed gives the same list.
+- **Twins aren't independent observations, so a report on them misleads.** It counts each pair as two, and its chance and margin assume that they were drawn separately. Use `draws` for anything that you'll fit or report on.
+- **An odd count ends with a draw that has no twin,** so ask for an even one to get the full balance.
+- **Balance only helps where one side of the center differs from the other.** On level ground under that lamp, a twin just repeats its draw's light, and ordinary draws do better.
+
 ## Reports
 Pure noise gets a center too, so ask for a report before you trust one.
 
@@ -129,8 +154,9 @@ These hold for every call that returns, with rounding included.
 - Every direction, axis and rotation quaternion has a squared length within 1e-14 (`unit_tolerance`) of 1.
 - A rotation never mirrors or stretches. Its matrix has a determinant within 1e-12 of 1, and is orthonormal to within 1e-12. `rotate_vector` multiplies by that matrix. That `rotate` points the same way is only tested.
 - Every entry of a rotation's matrix is from -1 to 1. It's exactly what the quaternion's formula gives wherever that's in this range.
-- `draws` returns exactly the number of draws asked for.
-- Every draw from a Region or a Fisher is within the angles that you gave, as `center.angle_to(draw)` measures them. This rule is checked on every draw, and one that rounding put outside is moved back in. That `angle_to` is right to 2e-15 radians, and doesn't round a tiny angle to 0, is only tested.
+- `draws` and `balanced_draws` return exactly the number of draws asked for.
+- Every draw from a Region or a Fisher, twins included, is within the angles that you gave, as `center.angle_to(draw)` measures them. This rule is checked on every draw, and one that rounding put outside is moved back in. That `angle_to` is right to 2e-15 radians, and doesn't round a tiny angle to 0, is only tested.
+- In balanced draws, the second, fourth, sixth and so on are each within 1e-12 radians of the draw before, turned half a circle about the center. With c as the center and d as that draw, each part of the twin is within 2e-13 of 2(c · d)c − d.
 - The `dot` of two directions is from -1 to 1. It's exactly the plain dot product wherever that's in this range, and within 1e-13 of it elsewhere.
 - A direction and its opposite give equal axes.
 - A cone, a band or a concentration is accepted exactly when it's within the limits above, with angles from 0 to π. A vector or a quaternion is accepted exactly when it's finite and not 0. `from_matrix` accepts just those matrices that don't mirror, and whose rows are orthonormal to within 0.01.
@@ -145,7 +171,7 @@ No index or sum in the package can fail. Besides the range of your own numbers, 
 
 | The check | The calls that depend on it |
 |-|-|
-| Results from functions such as `sin`, `atan2`, `log1p` and `erfc`, which the prover can't follow, make sense. | Making or fitting a Fisher, making a Region, `about`, the reports, and every `draw`, `draws`, `at` and `even_at` |
+| Results from functions such as `sin`, `atan2`, `log1p` and `erfc`, which the prover can't follow, make sense. | Making or fitting a Fisher, making a Region, `about`, the reports, and every `draw`, `draws`, `balanced_draws`, `at` and `even_at` |
 | The center that a fit finds is near unit length. | The fits and the reports |
 | Strengths and spreads are within rounding of 0 to 1. | The reports |
 
@@ -157,6 +183,7 @@ Watson and RotationFisher draw by rejection, in a loop that isn't proved to end.
 
 ## What's only tested
 - Draws follow their densities, and go evenly around their center at every distance from it. The densities add up to 1 and agree with textbook formulas. Draws are tried at concentrations from 0 to 1e18.
+- In balanced draws, the fresh draws follow the density, and so do the twins. Each pair starts with a new draw from the generator, and a seed repeats its list.
 - `even_at` turns evenly spread numbers into evenly spread rotations, and reaches each one once.
 - Fits recover the distribution that was drawn from, and are likelier than rivals near and far.
 - Axes and rotations that cancel out are reported, and those with a preference just over 1e-12 get the center and concentration that theory gives.
@@ -164,4 +191,4 @@ Watson and RotationFisher draw by rejection, in a loop that isn't proved to end.
 - The 95% margin holds the true center in at least 94% of samples, and even scatter gets a chance under 0.05 in at most 6%. test/coverage.stet tries samples of 2 to 50, at concentrations of size 10 to 1e18.
 - Making, combining and applying directions and rotations gives the right ones.
 - Rejection keeps over 40% of its tries.
-- test/large.stet fits a million draws of each kind, and test/shapes.stet compares a million with the textbook's distribution.
+- test/large.stet fits a million draws of each kind, and test/shapes.stet compares a million with the textbook's distribution. Both also check a million balanced draws.
