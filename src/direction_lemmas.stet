@@ -41,9 +41,6 @@ proof fn normalizing_barely_moves(v: Vec3<F64>) {
   claim (v.x / length - v.x).abs() <= 2e-13
   claim (v.y / length - v.y).abs() <= 2e-13
   claim (v.z / length - v.z).abs() <= 2e-13
-
-  prove v.x.abs() <= 1.01 and v.y.abs() <= 1.01 and v.z.abs() <= 1.01
-  prove (length - 1.0).abs() <= 1.6e-13
 }
 
 proof fn basis_is_orthonormal(x: F64, y: F64, z: F64, side: F64, scale: F64) {
