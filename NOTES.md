@@ -42,4 +42,3 @@
 - A report's margin keeps five digits for a spread as small as 1e-9 radians, and for a million
   observations, whose report takes a few seconds at most. The exception is a fan of axes so narrow
   that its fit finds no spread, whose margin is 0.
-- Pairs of balanced draws are independent of each other, and the same seed gives the same list.
