@@ -50,7 +50,7 @@ Each has `draw(edit rng)`, `draws(edit rng, count)` and `density(value)`, and al
 - **Densities** add up to 1 over 4π steradians for directions, 2π steradians for axes, and 8π² cubic radians for rotations.
 - **Your own numbers.** For stratified or quasi-random sampling, `region.at(u, v)`, `fisher.at(u, v)` and `Rotation.even_at(u, v, w)` take numbers from 0 to 1 in place of a generator. A number outside that range panics. `even_at` gives different rotations for different triples strictly between 0 and 1, apart from rounding. A triple with a 0 or a 1 in it may share its rotation with others.
 - **Fits** are by maximum likelihood, which overestimates the concentration of a small sample. They fail with `:no_preferred_direction` if the observations cancel out, `:no_spread` if the concentration would be infinite, and `:no_observations` for an empty list.
-- **Limits** come from the precision of an F64. A concentration's size is at most 1e30, and a band is at least 1e-12 radians wide. A cone may be as narrow as 0. Bad settings fail with an `InputProblem`.
+- **Limits** come from the precision of an F64. A concentration is from 0 to 1e30, or for Watson from -1e30, and a band is at least 1e-12 radians wide. A cone may be as narrow as 0. Bad settings fail with an `InputProblem`.
 
 ## Balanced draws
 A few rays often fall more to one side of a lamp. `balanced_draws(edit rng, count)`, on a Region or a Fisher, follows each fresh draw with its twin, which is that draw turned half a circle about the center. A band's center is its pole, and the whole sphere's is +z.
@@ -150,24 +150,38 @@ With p = 1 − level, the margin comes from an angle h. F is the value that the 
 - `from_matrix` needs three decimals, and may refuse a matrix that's rounded to two.
 
 ## What's proved
-These hold for every call that returns, with rounding included.
+These hold for every call that returns, with rounding included. They don't say that draws are spread as they should be, or that a density, a fitted center, a concentration or a report's figure is right. All of that is only tested.
+
+**Values**
 - Every direction, axis and rotation quaternion has a squared length within 1e-14 (`unit_tolerance`) of 1.
-- A rotation never mirrors or stretches. Its matrix has a determinant within 1e-12 of 1, and is orthonormal to within 1e-12. `rotate_vector` multiplies by that matrix. That `rotate` points the same way is only tested.
-- Every entry of a rotation's matrix is from -1 to 1. It's exactly what the quaternion's formula gives wherever that's in this range.
-- `draws` and `balanced_draws` return exactly the number of draws asked for.
-- Every draw from a Region or a Fisher, twins included, is within the angles that you gave, as `center.angle_to(draw)` measures them. This rule is checked on every draw, and one that rounding put outside is moved back in. That `angle_to` is right to 2e-15 radians, and doesn't round a tiny angle to 0, is only tested.
-- In balanced draws, the second, fourth, sixth and so on are each within 1e-12 radians of the draw before, turned half a circle about the center. With c as the center and d as that draw, each part of the twin is within 2e-13 of 2(c · d)c − d.
+- A rotation never mirrors or stretches. Its matrix has a determinant within 1e-12 of 1, and is orthonormal to within 1e-12. `rotate_vector` multiplies by that matrix. That the matrix and `rotate` turn things the right way is only tested.
+- Every entry of a rotation's matrix is from -1 to 1. Only an entry that rounding put outside that range is changed to fit.
 - The `dot` of two directions is from -1 to 1. It's exactly the plain dot product wherever that's in this range, and within 1e-13 of it elsewhere.
 - A direction and its opposite give equal axes.
-- A cone, a band or a concentration is accepted exactly when it's within the limits above, with angles from 0 to π. A vector or a quaternion is accepted exactly when it's finite and not 0. `from_matrix` accepts just those matrices that don't mirror, and whose rows are orthonormal to within 0.01.
-- `Fisher.fit` says that directions cancel out exactly when the mean that it finds is no longer than 1e-12. It refuses others only if there are none, or they have no spread, which is under about 2e-14 radians. Finding the mean and the spread is only tested.
-- Every fit ends, and its concentration is within the limits. That it finds the right center and concentration is only tested.
-- A report refuses a bad level. At any other, it fails just as its fit does, except that it accepts observations with no spread. Where the fit succeeds, the report has exactly its center.
-- No number in a report is NaN. Strengths and chances are from 0 to 1, and a margin is from 0 to π, or to π/2 for axes. This rule is checked on every call, and a strength or a chance that rounding put just outside is moved back in. That the figures are right is only tested.
-- A single observation, or a girdle of two, has the widest margin if it gets a report. Any more that have no spread have a margin of 0. Two or more directions have a precision exactly when their fit succeeds, and a cone of confidence has just its report's center and margin.
+
+**What's accepted**
+- A cone, a band or a concentration is accepted exactly when it's within the limits under Distributions, with angles from 0 to π.
+- `Direction(x, y, z)` and `from_quaternion` accept their numbers exactly when all are finite, and not all are 0.
+- `from_matrix` accepts just those matrices that don't mirror, and whose rows are orthonormal to within 0.01.
+
+**Draws**
+- `draws` and `balanced_draws` return exactly the number of draws asked for.
+- Every draw from a Region or a Fisher, twins included, is within the angles that you gave, as `center.angle_to(draw)` measures them. This rule is checked on every draw, and one that rounding put outside is moved back in. That `angle_to` is right to 2e-15 radians, and doesn't round a tiny angle to 0, is only tested.
+- In balanced draws, each twin is within 1e-12 radians of the draw before it, turned half a circle about the center. With c as the center and d as that draw, each part of the twin is within 2e-13 of 2(c · d)c − d.
+
+**Fits**
+- Every fit ends, and its concentration is within the limits.
+- `Fisher.fit` says that directions cancel out exactly when the mean that it finds is no longer than 1e-12. It refuses others only if there are none, or if the spread that it finds is under about 2e-14 radians. Finding the mean and the spread is only tested.
+- A fit of axes or rotations refuses an empty list. Which other lists it refuses, such as those that cancel out, is only tested.
+
+**Reports**
+- A report refuses a level that isn't strictly between 0 and 1. Otherwise it fails just as its fit does, except that it accepts observations with no spread. Where the fit succeeds, the report has exactly its center.
+- No number in a report is NaN. Strengths and chances are from 0 to 1, and a margin is from 0 to π, or to π/2 for axes. This rule is checked on every call, and a strength or a chance that rounding put just outside is moved back in.
+- A report on a single observation, or on a girdle of two, has the widest margin. A larger sample in which the fit finds no spread has a margin of 0.
+- A report on two or more directions has a `precision` exactly when their fit succeeds. A report's `cone` has the report's center, and its margin as the angle.
 
 ### Panics
-No index or sum in the package can fail. Besides the range of your own numbers, it checks three things at run time, and panics if one is false. No input is known to make one false.
+No index or sum in the package can fail. A negative count panics, and so does a number of your own that's outside 0 to 1. The package also checks three things at run time, and panics if one is false. No input is known to make one false.
 
 | The check | The calls that depend on it |
 |-|-|
