@@ -37,3 +37,53 @@ first.
    fitted with the center (-1, 0, 0). Their report does show it, by a chance of 1 and a margin of π.
 5. **A very narrow fan gets a margin of 0.** The four axes (1, ±5e-6, ±1e-9) get 0 from
    `report_girdle`, where the README's formula gives 0.00087. You've already chosen to keep this.
+
+## 2027-01-08, at 6cc932f
+**No bug was found.** This review looked where the one above didn't.
+
+### What was tried
+All of it went through a separate program that added the package with `stet add`.
+- **Small chances.** Two million samples of even scatter, for each kind and eight sizes from 3 to 50,
+  got a chance under 0.1, 0.05, 0.01 or 0.001 no more often than they should. At 1e-5 the worst was
+  32 samples, where 20 were due.
+- **Other levels and sizes.** At concentrations of size 10 to 1e18, margins at levels 0.5, 0.99 and
+  0.999 held the true center at least as often as they say, to within sampling error. So did the 95%
+  margin of 3,000 draws.
+- **Awkward shapes.** 3,375 narrow fans, streaks, clusters with a stray and near ties, each turned at
+  random, were compared with 70-digit arithmetic. Margins kept five digits wherever the fit found a
+  spread, and each refusal was within the limits in NOTES.md.
+- **Ties and times.** On a million copies, opposed copies, or copies with one stray, the four reports
+  take under a second together. The slowest input, with a spread of 1e-160, took 5 s. Narrowing a
+  cone or raising a concentration doesn't so much as double the time to draw.
+- **Seeds.** The first draws of a million neighboring seeds are even. A seed gives the same results
+  in a development build, an optimized one, a constant and four tasks at once.
+- **Values.** A million matrices rounded to three decimals were all read to 0.002 radians. A full turn
+  in a million steps comes back to 2e-12. `Fisher.at` matches the textbook's quantiles. An importer
+  can't forge a direction, by a record or by JSON, or edit a report.
+- **Not tried.** A JavaScript build compiles, but wasn't run.
+
+### For the owner to decide
+Each follows a formula or a limit that you gave, or could fairly be wanted, so none counts as a bug.
+The likeliest to hurt are first. README.md and NOTES.md don't name 1 or 6.
+1. **Scatter that isn't round gets too narrow a margin, however strong the preference.** For
+   rotations that vary by 0.1 radians about one hinge, the 95% margin held the true center in 86% of
+   samples of 5, and 90% of samples of 100. For directions or axes along a streak, it was 90 and 92%.
+   Should README.md give this limit?
+2. **A repeated reading can turn the widest margin into 0.** `report_girdle` gives π/2 for the axes
+   (1, 0, 0.2) and (1, 0.1, 0.2). Enter each twice, as a coarse compass might, and it gives a margin
+   of 0 and a chance of 0.001. Should a girdle of two distinct axes keep the widest margin?
+3. **A small sample's concentration is far too high.** The median fit is 2.9 times the truth from 2
+   directions, 1.8 times from 3, and 1.35 times from 5. So draws "like them" are too tight. Should
+   README.md say by how much?
+4. **`from_matrix` refuses 23% of rotations that are rounded to two decimals,** and says that they
+   stretch or shear. A table of them can pass a trial and fail later. Should the limit be wider?
+5. **Identical readings can lie outside their own cone of confidence.** For three copies of
+   (3, 0, 4), the center is 1e-16 radians off and the margin is 0, so `cone.contains` is false for the
+   reading. That's so for 41% of random directions. Should the center of copies be the copy itself?
+6. **Equal centers can give different draws from one seed.** `Axis(1, 0, 0)` and `Axis(-1, 0, 0)` are
+   equal and print alike. With a concentration of 20 and seed 7, the first draws (0.959, 0.160, 0.232),
+   and the second (-0.959, 0.160, 0.232). Cones around (1, 0, 0) and the `opposite()` of (-1, 0, 0)
+   differ too. Both lists are valid draws. Should they match, though some seeded draws would change?
+7. **Cutting the sphere into equal bands fails for some counts.** `pi * 13.0 / 13.0` rounds to just
+   over π, so the last of 13 bands is refused. So it is for 14 of the counts up to 200. Should an angle
+   within rounding of π be accepted?
