@@ -113,7 +113,7 @@ Each report takes a confidence level as its second argument, which is 0.95 unles
 | `strength` | for directions, the length r of their mean |
 | `strengths` | for axes and rotations, the eigenvalues e1 ≥ e2 ≥ … of the mean outer product of their unit vectors or quaternions |
 | `chance` | the chance that even scatter would look this orderly, which is the chi-squared upper tail of the statistic below |
-| `margin` | the angle from `center` within which the true center lies, at that level |
+| `margin` | the angle from `center` within which the true center lies, at that level. It assumes [round scatter](#scatter-that-isnt-round) |
 | `cone` | for directions, the cone of confidence, a Region that you can draw from |
 | `precision` | for directions, geologists' (n − 1)/(n − nr), or none if they have no spread |
 
@@ -132,6 +132,18 @@ With p = 1 − level, the margin comes from an angle h. F is the value that the 
 - **Failures.** A level that isn't strictly between 0 and 1 fails with the InputProblem `:level_out_of_range`, whatever the observations. An empty list, and observations that cancel out, fail as in the fit. A girdle of one axis cancels out.
 - **The chance runs high for small samples,** so they look more like noise than they are.
 - **The margin can be too narrow where the concentration's size is under about 3.**
+
+### Scatter that isn't round
+**The margin assumes round scatter,** which is as wide one way from the center as any other. For scatter that's drawn out one way, the margin and the cone of confidence are too narrow, however many observations you take. With a spread of 0.1 radians, the 95% margin holds the true center only this often:
+
+| Observations | In samples of 2 | Of 5 | Of 100 |
+|-|-|-|-|
+| rotations that wobble about one hinge | 80% | 86% | 89% |
+| directions, or a cluster of axes, along a streak | 86% | 90% | 92% |
+
+**A report's `strengths` show it.** In a round cluster, all but the first are about equal: e2 ≈ e3 for axes, and e2 ≈ e3 ≈ e4 for rotations. If e2 is many times the last, the cluster isn't round, and for a streak or a hinge, all after e2 are near 0. To check directions, give their `Axis.along` to `Watson.report_cluster`.
+
+A small sample looks uneven by luck. In a round cluster of 100, e2 is seldom over twice the last strength, but in one of 20 it can be five times, and five observations tell you little.
 
 ## Values
 | Type | Make one with | Use it by |
@@ -202,7 +214,7 @@ Watson and RotationFisher draw by rejection, in a loop that isn't proved to end.
 - Fits recover the distribution that was drawn from, and are likelier than rivals near and far.
 - Axes and rotations that cancel out are reported, and those with a preference just over 1e-12 get the center and concentration that theory gives.
 - Reports give the figures in the tables above. Margins keep five digits for a spread of 1e-9 radians, except in a very narrow fan, and for a million observations, whose report takes under a second.
-- The 95% margin holds the true center in at least 94% of samples, and even scatter gets a chance under 0.05 in at most 6%. test/coverage.stet tries samples of 2 to 50, at concentrations of size 10 to 1e18.
+- For round scatter, the 95% margin holds the true center in at least 94% of samples, and even scatter gets a chance under 0.05 in at most 6%. test/coverage.stet tries samples of 2 to 50, at concentrations of size 10 to 1e18. It also checks the figures for a hinge and a streak.
 - Making, combining and applying directions and rotations gives the right ones.
 - Rejection keeps over 40% of its tries.
 - test/large.stet fits a million draws of each kind, and test/shapes.stet compares a million with the textbook's distribution. Both also check a million balanced draws.

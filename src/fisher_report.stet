@@ -19,7 +19,8 @@ pub type DirectionReport {
   pub readonly strength: F64,
   // This is the chance that even scatter would look this orderly.
   pub readonly chance: F64,
-  // The true center is within this angle of `center`, at the level that was asked for.
+  // The true center is within this angle of `center`, at the level that was asked for. It
+  // assumes round scatter, and is too narrow for a streak.
   pub readonly margin: F64,
   // This is the cone of confidence.
   pub readonly cone: Region,

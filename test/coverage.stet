@@ -60,7 +60,43 @@ fn confirm(what: Str, share: F64, low: F64, high: F64) {
   if not (low <= share <= high) { fail Misled { what, share } }
 }
 
+// The README gives these figures, for scatter that's all along one line.
+fn confirm_streaks() {
+  var rng = random.new(4)
+  up = Direction.plus_z()
+  for (count, for_hinge, for_streak) in [(2, 0.80, 0.86), (5, 0.86, 0.90), (100, 0.89, 0.92)] {
+    turns = share_of(() => {
+      report = RotationFisher.report(wobble(count, edit rng).map(t => Rotation.about(up, t)))
+      report.center.angle_to(Rotation.identity()) <= report.margin
+    })
+
+    pointing = share_of(() => Fisher.report(streak(count, edit rng)).cone.contains(up))
+    axes = share_of(() => {
+      report = Watson.report_cluster(streak(count, edit rng).map(seen => Axis.along(seen)))
+      report.center.angle_to(Axis.along(up)) <= report.margin
+    })
+
+    for (what, held, expected) in [
+      ("rotations about a hinge", turns, for_hinge),
+      ("directions along a streak", pointing, for_streak),
+      ("axes along a streak", axes, for_streak),
+    ] {
+      confirm("{count} {what} hold their center", held, expected - 0.015, expected + 0.015)
+    }
+  }
+}
+
+fn wobble(count: Size, edit rng: Rng) -> List<F64> {
+  List.filled_by(count, _ => 0.1 * rng.normal())
+}
+
+fn streak(count: Size, edit rng: Rng) -> List<Direction> {
+  wobble(count, edit rng).map(t => Direction(t.sin(), 0.0, t.cos()))
+}
+
 fn main() {
+  confirm_streaks()
+
   var rng = random.new(3)
   for kind in Kind.all {
     for count in [2, 3, 8, 50] {
