@@ -1,8 +1,7 @@
 # Notes
 
 ## Open questions
-- **What should an odd count of balanced draws give?** The list is to be made of pairs, but rule 3
-  asks for exactly the count. Rule 3 is taken to win, so the list ends with a draw that has no twin.
+None.
 
 ## Rules that must always hold
 1. Every direction and axis has unit length, within the stated tolerance.
