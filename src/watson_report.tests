@@ -51,6 +51,29 @@ test "two axes say nothing of their plane's margin, and a third in it gives 0" {
   expect Watson.fit_girdle(flat[..count]) fails :no_spread
 }
 
+test "entering either of two axes again leaves their girdle the widest margin" {
+  (a, b) = (Axis(1.0, 0.0, 0.2), Axis(1.0, 0.1, 0.2))
+  cases: List<(List<Axis>, F64)> = [
+    ([a, b, a, b], 0.00132926),
+    ([a, b, Axis(-3.0, 0.0, -0.6)], 0.0107771),
+  ]
+  (readings, chance) = each(cases)
+  report = Watson.report_girdle(readings)
+  expect report.center.angle_to(Axis(-0.196116, 0.0, 0.980581)) < 1e-6
+  expect rounds_to(report.chance, chance)
+  expect report.margin == pi / 2.0
+  expect Watson.fit_girdle(readings) fails :no_spread
+}
+
+test "repeats count as observations in a girdle of three axes" {
+  (a, b) = (Axis(1.0, 0.0, 0.2), Axis(1.0, 0.1, 0.2))
+  expect Watson.report_girdle([a, b, a, b, Axis(1.0, 0.2, 0.2)]).margin == 0.0
+
+  c = Axis(1.0, 0.2, 0.21)
+  report = Watson.report_girdle([a, b, c, a, b, c])
+  expect rounds_to(report.chance, 1.89794e-5) and rounds_to(report.margin, 0.0531792)
+}
+
 test "copies of an axis get a report as a cluster, and cancel out as a girdle" (seed: u32) {
   var rng = random.new(seed)
   seen = Watson.even().draw(edit rng)

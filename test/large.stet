@@ -64,6 +64,17 @@ fn confirm_reports(turn: Rotation) {
   confirm_margin("rotations", turns.margin, spread * (2.604912 / F64(count)).sqrt())
 }
 
+fn girdle_has_no_spread(observations: [Axis]) -> Bool {
+  _ = Watson.fit_girdle(observations) catch problem { return problem is :no_spread }
+  false
+}
+
+fn confirm_repeats() {
+  two = List.filled(count / 2, Axis(1.0, 0.0, 0.2)) + List.filled(count / 2, Axis(1.0, 0.1, 0.2))
+  confirm("the margin of two axes", Watson.report_girdle(two).margin == pi / 2.0)
+  confirm("the fit of two axes", girdle_has_no_spread(two))
+}
+
 fn confirm_pairs(what: Str, region: Region, draws: [Direction]) {
   confirm("the count of {what}", draws.size == count)
   confirm("the edges of {what}", draws.all(draw => region.contains(draw)))
@@ -103,6 +114,7 @@ fn main() {
   confirm_fit("rotations", turns.center.angle_to(turn), turns.concentration / 4.0)
 
   confirm_reports(turn)
+  confirm_repeats()
 
   // Rounding puts some of these twins outside, so that their pairs have to be moved.
   for region in [Region.band(center, 1.0, 1.0 + 2e-12), Region.cone(center, 1e-15)] {
