@@ -69,7 +69,21 @@ pub fn Watson.report_girdle(observations: [Axis], level: F64 = default_level) ->
   claim if succeeds { result.count == observations.size }
   claim if succeeds and observations.size <= 2 { result.margin == pi / 2.0 }
 
+  // Any two axes lie in a plane, so it takes a third to say anything of the margin.
+  claim if succeeds and not has_three_distinct(observations) { result.margin == pi / 2.0 }
+
   report_on(observations, :farthest, level)
+}
+
+spec fn has_three_distinct(axes: [Axis]) -> Bool {
+  any a in axes, b in axes, c in axes {
+    are_distinct(a, b) and are_distinct(a, c) and are_distinct(b, c)
+  }
+}
+
+// Whether the sine of the angle between them is over 1e-12.
+spec fn are_distinct(a: Axis, b: Axis) -> Bool {
+  a.direction.vector().cross(b.direction.vector()).length_squared() > 1e-24
 }
 
 fn report_on(observations: [Axis], end: End, level: F64) -> AxisReport

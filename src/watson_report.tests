@@ -2,6 +2,7 @@ import math { pi }
 import random
 import ./axis { Axis }
 import ./checks { rounds_to }
+import ./rotation_fisher { RotationFisher }
 
 fn axes(rows: [[F64; 3]]) -> List<Axis> { rows.map(row => Axis(row[0], row[1], row[2])) }
 
@@ -63,6 +64,65 @@ test "entering either of two axes again leaves their girdle the widest margin" {
   expect rounds_to(report.chance, chance)
   expect report.margin == pi / 2.0
   expect Watson.fit_girdle(readings) fails :no_spread
+}
+
+// Returns the axis as it might be read again: from either end, at any length, or after a turn and
+// its inverse.
+fn reread(axis: Axis, edit rng: random.Rng) -> Axis {
+  turn = RotationFisher.even().draw(edit rng)
+  end = if rng.chance(0.5) {
+    axis.direction
+  } else {
+    turn.inverse().rotate(turn.rotate(axis.direction))
+  }
+
+  v = end.vector() * rng.normal()
+  Axis(v.x, v.y, v.z)
+}
+
+fn moved(axis: Axis, angle: F64, edit rng: random.Rng) -> Axis {
+  Axis.along(axis.direction.tilted(angle.cos(), angle.sin(), rng.float()))
+}
+
+test "a girdle of two axes has the widest margin, however they're repeated" (seed: u32, extra: u8) {
+  var rng = random.new(seed)
+
+  // On the equator, rounding decides which end of an axis is stored.
+  for a in [Watson.even().draw(edit rng), Axis(rng.normal(), rng.normal(), 0.0)] {
+    b = moved(a, pi / 2.0 * F64.pow(1e-4, rng.float()), edit rng)
+    var readings: List<Axis> = [a, b]
+    for _ in 0..=Int(extra) {
+      readings.push(reread(if rng.chance(0.7) { a } else { b }, edit rng))
+    }
+
+    rng.shuffle(edit readings)
+    expect Watson.report_girdle(readings, each(0.01, 0.95)).margin == pi / 2.0
+  }
+}
+
+test "a third axis counts once it's over 1e-12 radians from the others" (seed: u32) {
+  var rng = random.new(seed)
+  turn = RotationFisher.even().draw(edit rng)
+  for (gap, margin) in [(0.99e-12, pi / 2.0), (1.01e-12, 0.0), (1e-9, 0.0)] {
+    three = [0.0, gap, 1.0].map(t => Axis.along(turn.rotate(Direction(t.cos(), t.sin(), 0.0))))
+    var readings = three + three
+    rng.shuffle(edit readings)
+    expect Watson.report_girdle(readings).margin == margin
+  }
+}
+
+// Each of these is a repeat of its neighbor, but not of the one after that.
+test "order and repeats never decide whether a girdle is of two axes" (seed: u32) {
+  var rng = random.new(seed)
+  turn = RotationFisher.even().draw(edit rng)
+  angles = [0.0, 0.7e-12, 1.4e-12, 1.0]
+  var readings = angles.map(t => Axis.along(turn.rotate(Direction(t.cos(), t.sin(), 0.0))))
+  margin = Watson.report_girdle(readings).margin
+  for _ in 0..10 {
+    rng.shuffle(edit readings)
+    expect Watson.report_girdle(readings).margin == margin
+    readings.push(readings[0])
+  }
 }
 
 test "repeats count as observations in a girdle of three axes" {
