@@ -1,7 +1,10 @@
 # Notes
 
 ## Open questions
-None.
+- **Should two distinct axes that are very close get a girdle's report?** Axes 1e-9 radians apart are
+  distinct, and a girdle of two is to get the widest margin. But their fit says that they cancel out,
+  as it does for any two within about 2e-6 radians, or more if nearly all the readings are of one.
+  Rule 12 is taken to win, so the report fails as the fit does.
 
 ## Rules that must always hold
 1. Every direction and axis has unit length, within the stated tolerance.
@@ -23,6 +26,7 @@ None.
 14. In balanced draws, a twin is within 1e-12 radians of its draw turned half a circle about the
     center.
 15. Each balanced draw, taken alone, follows the density that's reported for it.
+16. Repeats never narrow the margin of a girdle of two axes.
 
 ## Other rules
 - Axes or rotations cancel out when no single center is best, as with two axes at right angles, or

@@ -126,10 +126,11 @@ With p = 1 − level, the margin comes from an angle h. F is the value that the 
 | `Watson.report_girdle` | `AxisReport` | 7.5n Σ(e − 1/3)² | 5 | g e3/(e2 − e3) | p^(−2/(n − 2)) − 1 | h |
 | `RotationFisher.report` | `RotationReport` | 12n Σ(e − 1/4)² | 9 | g (1 − e1)/(e1 − e2) | F/(n − 1) | 2h |
 
-- **The widest margin** has an h of π/2. You get it where sin² h would pass 1, for a single observation, and for a girdle of two.
-- **Observations with no spread** get a report, though their fit refuses them. Their margin is 0, unless they're that few.
+- **The widest margin** has an h of π/2. You get it where sin² h would pass 1, for a single observation, and for a girdle of only two distinct axes, however often and in whatever order you enter them.
+- **Axes that differ only by rounding count as one** for that rule. The limit is 1e-12 radians: axes that are all that near each other are one, and two that are over 2e-12 apart never are. In every other figure, each repeat counts as an observation.
+- **Observations with no spread** get a report, though their fit refuses them. Their margin is 0, except for a single observation or a girdle of two distinct axes.
 - **A very narrow fan of axes can get a girdle's margin of 0,** though it isn't quite flat. The fit finds no spread when the fan's typical angle from its middle, times that from its plane, is under about 1e-14. So a fan under about 1e-5 radians gets 0 even when its axes are 1e-9 radians off their plane.
-- **Failures.** A level that isn't strictly between 0 and 1 fails with the InputProblem `:level_out_of_range`, whatever the observations. An empty list, and observations that cancel out, fail as in the fit. A girdle of one axis cancels out.
+- **Failures.** A level that isn't strictly between 0 and 1 fails with the InputProblem `:level_out_of_range`, whatever the observations. An empty list, and observations that cancel out, fail as in the fit. A girdle of one axis cancels out. So does one of two axes within about 2e-6 radians, or 1e-6 × √n if one of them makes up all but one of n observations.
 - **The chance runs high for small samples,** so they look more like noise than they are.
 - **The margin can be too narrow where the concentration's size is under about 3.**
 
@@ -189,7 +190,7 @@ These hold for every call that returns, with rounding included. They don't say t
 **Reports**
 - A report refuses a level that isn't strictly between 0 and 1. Otherwise it fails just as its fit does, except that it accepts observations with no spread. Where the fit succeeds, the report has exactly its center.
 - No number in a report is NaN. Strengths and chances are from 0 to 1, and a margin is from 0 to π, or to π/2 for axes. This rule is checked on every call, and a strength or a chance that rounding put just outside is moved back in.
-- A report on a single observation, or on a girdle of two, has the widest margin. A larger sample in which the fit finds no spread has a margin of 0.
+- A report on a single observation has the widest margin. So does a report on a girdle in which no three axes are all over 1e-12 radians from each other. Any other sample in which the fit finds no spread has a margin of 0, unless it's a girdle whose axes are each within 1e-12 radians of one of two of them.
 - A report on two or more directions has a `precision` exactly when their fit succeeds. A report's `cone` has the report's center, and its margin as the angle.
 
 ### Panics
@@ -214,6 +215,7 @@ Watson and RotationFisher draw by rejection, in a loop that isn't proved to end.
 - Fits recover the distribution that was drawn from, and are likelier than rivals near and far.
 - Axes and rotations that cancel out are reported, and those with a preference just over 1e-12 get the center and concentration that theory gives.
 - Reports give the figures in the tables above. Margins keep five digits for a spread of 1e-9 radians, except in a very narrow fan, and for a million observations, whose report takes under a second.
+- For axes about 1e-12 radians apart, neither order nor repeats decide whether a girdle has just two axes.
 - For round scatter, the 95% margin holds the true center in at least 94% of samples, and even scatter gets a chance under 0.05 in at most 6%. test/coverage.stet tries samples of 2 to 50, at concentrations of size 10 to 1e18. It also checks the figures for a hinge and a streak.
 - Making, combining and applying directions and rotations gives the right ones.
 - Rejection keeps over 40% of its tries.

@@ -59,7 +59,8 @@ pub fn Watson.report_girdle(observations: [Axis], level: F64 = default_level) ->
   } else if Watson.fit_girdle(observations) returns fitted {
     succeeds and identical(result.center, fitted.center)
   } else if Watson.fit_girdle(observations) fails :no_spread {
-    succeeds and (observations.size <= 2 or result.margin == 0.0)
+    succeeds
+      and (observations.size <= 2 or are_repeats_of_two(observations) or result.margin == 0.0)
   } else if observations.is_empty() {
     fails FitProblem.no_observations
   } else {
@@ -78,6 +79,12 @@ pub fn Watson.report_girdle(observations: [Axis], level: F64 = default_level) ->
 spec fn has_three_distinct(axes: [Axis]) -> Bool {
   any a in axes, b in axes, c in axes {
     are_distinct(a, b) and are_distinct(a, c) and are_distinct(b, c)
+  }
+}
+
+spec fn are_repeats_of_two(axes: [Axis]) -> Bool {
+  any a in axes, b in axes {
+    every axis in axes { not are_distinct(a, axis) or not are_distinct(b, axis) }
   }
 }
 
@@ -106,12 +113,57 @@ fn report_on(observations: [Axis], end: End, level: F64) -> AxisReport
     measured
   }
 
+  // Repeats of the two axes that fix a plane say no more of its margin than those two do.
+  informative = if end is :farthest and is_two_axes(observations) { min(count, 2) } else { count }
   unevenness = math.sum_of(strengths, strength => (strength - 1.0 / 3.0).powi(2))
   AxisReport {
     count,
     center,
     strengths,
     chance: chi_squared_tail(5, 7.5 * F64(count) * unevenness),
-    margin: margin_angle(kind, count, level, miss, gap),
+    margin: margin_angle(kind, informative, level, miss, gap),
   }
+}
+
+// This is the miss of 1e-12 radians, which is thousands of rounding errors.
+const max_repeat_miss = 1e-24
+
+fn is_repeat(axis: Axis, of: Axis) -> Bool {
+  claim result == not are_distinct(of, axis)
+
+  axis_miss(of, axis) <= max_repeat_miss
+}
+
+// Whether every observation repeats one of two. A repeat of a repeat needn't be a repeat, so those
+// two are chosen by their parts, and not by the order that they came in.
+fn is_two_axes(observations: [Axis]) -> Bool {
+  claim if not has_three_distinct(observations) { result }
+  claim if result { observations.is_empty() or are_repeats_of_two(observations) }
+
+  first = least_where(observations, _ => true) else return true
+  second = least_where(observations, seen => not is_repeat(seen, first)) else return true
+  observations.all(seen => is_repeat(seen, first) or is_repeat(seen, second))
+}
+
+// Of the axes that count, returns the one with the least x, then y, then z.
+fn least_where(axes: [Axis], counts: pure fn(Axis) -> Bool) -> Axis? {
+  claim if result is some(least) {
+    counts(least) and any axis in axes { identical(axis, least) }
+  } else {
+    every axis in axes { not counts(axis) }
+  }
+
+  var least: Axis? = none
+  for at, axis in axes {
+    invariant if least is some(best) {
+      counts(best) and any seen in axes { identical(seen, best) }
+    } else {
+      every seen in axes[..at] { not counts(seen) }
+    }
+
+    if least is some(best) and parts_of(best) <= parts_of(axis) { continue }
+    if counts(axis) { least = axis }
+  }
+
+  least
 }

@@ -125,6 +125,13 @@ test "order and repeats never decide whether a girdle is of two axes" (seed: u32
   }
 }
 
+test "two axes that favor no one plane cancel out, as they do for the fit" {
+  (gap, copies) = each((1e-9, 1), (1e-5, 1000))
+  readings = List.filled(copies, Axis(1.0, 0.0, 0.0)) + [Axis(1.0, gap, 0.0)]
+  expect Watson.fit_girdle(readings) fails :no_preferred_direction
+  expect Watson.report_girdle(readings) fails :no_preferred_direction
+}
+
 test "repeats count as observations in a girdle of three axes" {
   (a, b) = (Axis(1.0, 0.0, 0.2), Axis(1.0, 0.1, 0.2))
   expect Watson.report_girdle([a, b, a, b, Axis(1.0, 0.2, 0.2)]).margin == 0.0
