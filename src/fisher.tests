@@ -170,6 +170,16 @@ test "bad settings are refused" {
   expect Fisher(Direction.plus_z(), 1.0, bad) fails :angle_out_of_range
 }
 
+test "a cluster's cone whose angle rounded to just over pi is the whole sphere" {
+  var rng = random.new(25), again = random.new(25)
+  center = Direction(2.0, -3.0, 6.0)
+  cluster = Fisher(center, 2.0, pi * 13.0 / 13.0)
+  expect cluster.cone.max_angle == pi
+  expect cluster.draws(edit rng, 100) == Fisher(center, 2.0, pi).draws(edit again, 100)
+}
+
+expect Fisher(Direction.plus_z(), 2.0, each(pi + 1e-11, -1e-16, 180.0)) fails :angle_out_of_range
+
 test "a fit recovers the cluster that was drawn from" {
   concentration = each(2.0, 50.0, 1e8, 1e24)
   var rng = random.new(5)

@@ -139,14 +139,35 @@ test "a cone of angle -0 is like one of 0, and has no negative density" {
 
 test "bad angles are refused" {
   up = Direction.plus_z()
-  bad = each(-0.1, 3.2, 30.0, F64.nan(), F64.infinity())
+  bad = each(-0.1, -1e-11, pi + 1e-11, 3.2, 30.0, 180.0, F64.nan(), F64.infinity())
   expect Region.cone(up, bad) fails :angle_out_of_range
   expect Region.band(up, bad, pi) fails :angle_out_of_range
   expect Region.band(up, 0.0, bad) fails :angle_out_of_range
 }
 
+expect Region.cone(Direction.plus_z(), -1e-16) fails :angle_out_of_range
+expect Region.band(Direction.plus_z(), -1e-11, 1.0) fails :angle_out_of_range
+expect Region.band(Direction.plus_z(), -5e-13, 6e-13) fails :band_too_thin
 expect Region.band(Direction.plus_z(), 1.0, 1.0) fails :band_too_thin
 expect Region.band(Direction.plus_z(), 2.0, 1.0) fails :band_too_thin
+
+test "up to 200 equal bands cover the sphere, counted from either pole" {
+  is_from_south = each(false, true)
+  for count in 1..=200 {
+    steps = List.filled_by(count + 1, i => pi * F64(i) / F64(count))
+    edges = if is_from_south { steps.map(step => pi - step).reversed() } else { steps }
+    bands = List.filled_by(count, i => Region.band(Direction.plus_z(), edges[i], edges[i + 1]))
+    expect math.sum_of(bands, band => band.solid_angle()).is_near(4.0 * pi, 1e-12)
+  }
+}
+
+test "a cone whose angle rounded to just over pi is the whole sphere" {
+  var rng = random.new(24), again = random.new(24)
+  center = Direction(2.0, -3.0, 6.0)
+  cone = Region.cone(center, pi * 13.0 / 13.0)
+  expect cone.max_angle == pi
+  expect cone.draws(edit rng, 100) == Region.cone(center, pi).draws(edit again, 100)
+}
 
 test "around +z, balanced draws are all new, and a twin negates x and y" (seed: u32) {
   var rng = random.new(seed)
