@@ -20,8 +20,8 @@ pub type Fisher { pub readonly cone: Region, pub readonly concentration: F64 }
 pub fn Fisher.new(center: Direction, concentration: F64, max_angle: F64 = pi) -> Fisher
     fails InputProblem {
   claim never panics except [math_is_inaccurate]
-  claim succeeds == (0.0 <= concentration <= 1e30 and 0.0 <= max_angle <= pi)
-  claim if succeeds { result.cone.has_limits(center, 0.0, max_angle) }
+  claim succeeds == (0.0 <= concentration <= 1e30 and 0.0 <= max_angle <= pi + 1e-12)
+  claim if succeeds { result.cone.has_limits(center, 0.0, min(max_angle, pi)) }
   claim if succeeds { result.concentration == concentration }
 
   if not (0.0 <= concentration <= max_concentration) { fail :concentration_out_of_range }

@@ -58,8 +58,8 @@ internal fn Region.sphere_around(center: Direction) -> Region {
 // Returns the directions within `max_angle` of `center`, so pi / 2 gives a hemisphere.
 pub fn Region.cone(center: Direction, max_angle: F64) -> Region fails InputProblem {
   claim never panics except [math_is_inaccurate]
-  claim succeeds == (0.0 <= max_angle <= pi)
-  claim if succeeds { result.has_limits(center, 0.0, max_angle) }
+  claim succeeds == (0.0 <= max_angle <= pi + 1e-12)
+  claim if succeeds { result.has_limits(center, 0.0, min(max_angle, pi)) }
 
   if not (0.0 <= max_angle <= pi) { fail :angle_out_of_range }
   Region { center, min_angle: 0.0, max_angle, shares: Shares.of_cone(max_angle), member: center }
@@ -69,8 +69,12 @@ pub fn Region.cone(center: Direction, max_angle: F64) -> Region fails InputProbl
 pub fn Region.band(pole: Direction, min_angle: F64, max_angle: F64) -> Region fails InputProblem {
   claim never panics except [math_is_inaccurate]
   claim succeeds
-    == (0.0 <= min_angle <= pi and 0.0 <= max_angle <= pi and max_angle - min_angle >= 1e-12)
-  claim if succeeds { result.has_limits(pole, min_angle, max_angle) }
+    == (-1e-12 <= min_angle <= pi
+      and 0.0 <= max_angle <= pi + 1e-12
+      and min(max_angle, pi) - max(min_angle, 0.0) >= 1e-12)
+  claim if succeeds {
+    result.has_limits(pole, max(min_angle, 0.0), min(max_angle, pi))
+  }
 
   if not (0.0 <= min_angle <= pi and 0.0 <= max_angle <= pi) { fail :angle_out_of_range }
   if max_angle - min_angle < min_band_width { fail :band_too_thin }

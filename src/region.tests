@@ -169,6 +169,28 @@ test "a cone whose angle rounded to just over pi is the whole sphere" {
   expect cone.draws(edit rng, 100) == Region.cone(center, pi).draws(edit again, 100)
 }
 
+test "an edge up to 1e-12 past a pole is at that pole" (seed: u32) {
+  var rng = random.new(seed)
+  center = Region.sphere().draw(edit rng)
+  middle = 0.1 + 3.0 * rng.float()
+  for excess in [1e-12, 1e-12 * rng.float(), tiny_angle(edit rng) / 1000.0] {
+    expect Region.cone(center, pi + excess) == Region.cone(center, pi)
+    expect Region.band(center, middle, pi + excess) == Region.band(center, middle, pi)
+    expect Region.band(center, -excess, middle) == Region.band(center, 0.0, middle)
+    expect Region.band(center, pi - 0.9e-12, pi + excess) fails :band_too_thin
+    expect Region.band(center, -excess, 0.9e-12) fails :band_too_thin
+  }
+}
+
+test "no other angle outside 0 to pi is accepted, however near it is" {
+  up = Direction.plus_z()
+  expect Region.cone(up, pi + 1.001e-12) fails :angle_out_of_range
+  expect Region.band(up, 1.0, pi + 1.001e-12) fails :angle_out_of_range
+  expect Region.band(up, -1.001e-12, 1.0) fails :angle_out_of_range
+  expect Region.band(up, pi + 1e-15, pi + 1e-12) fails :angle_out_of_range
+  expect Region.band(up, -1e-12, -1e-16) fails :angle_out_of_range
+}
+
 test "around +z, balanced draws are all new, and a twin negates x and y" (seed: u32) {
   var rng = random.new(seed)
   for region in [Region.cone(Direction.plus_z(), 0.3), Region.sphere()] {
