@@ -41,7 +41,8 @@
   all its center.
 - For a matrix that it accepts but that isn't quite orthonormal, `Rotation.from_matrix` returns a
   rotation near it.
-- Angles of a cone or a band outside 0 to pi are refused and not wrapped, which catches most degrees.
+- Angles of a cone or a band outside 0 to pi, beyond the README's room for rounding, are refused and
+  not wrapped, which catches most degrees.
 - A report's margin keeps five digits for a spread as small as 1e-9 radians, and for a million
   observations, whose report takes a few seconds at most. The exception is a fan of axes so narrow
   that its fit finds no spread, whose margin is 0.

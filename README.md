@@ -51,6 +51,7 @@ Each has `draw(edit rng)`, `draws(edit rng, count)` and `density(value)`, and al
 - **Your own numbers.** For stratified or quasi-random sampling, `region.at(u, v)`, `fisher.at(u, v)` and `Rotation.even_at(u, v, w)` take numbers from 0 to 1 in place of a generator. A number outside that range panics. `even_at` gives different rotations for different triples strictly between 0 and 1, apart from rounding. A triple with a 0 or a 1 in it may share its rotation with others.
 - **Fits** are by maximum likelihood, which overestimates the concentration of a small sample. They fail with `:no_preferred_direction` if the observations cancel out, `:no_spread` if the concentration would be infinite, and `:no_observations` for an empty list.
 - **Limits** come from the precision of an F64. A concentration is from 0 to 1e30, or for Watson from -1e30, and a band is at least 1e-12 radians wide. A cone may be as narrow as 0. Bad settings fail with an `InputProblem`.
+- **A cone's or a band's angles are from 0 to π,** with room for rounding, as in `pi * 13.0 / 13.0`. An outer angle may be up to 1e-12 over π, and is then exactly π. A band's inner angle may be up to 1e-12 under 0, and is then exactly 0. A band's least width applies after that.
 
 ## Balanced draws
 A few rays often fall more to one side of a lamp. `balanced_draws(edit rng, count)`, on a Region or a Fisher, follows each fresh draw with its twin, which is that draw turned half a circle about the center. A band's center is its pole, and the whole sphere's is +z.
@@ -173,7 +174,7 @@ These hold for every call that returns, with rounding included. They don't say t
 - A direction and its opposite give equal axes.
 
 **What's accepted**
-- A cone, a band or a concentration is accepted exactly when it's within the limits under Distributions, with angles from 0 to π.
+- A cone, a band or a concentration is accepted exactly when it's within the limits under Distributions. An angle that's accepted is kept as you gave it, except that one just past 0 or π becomes exactly that.
 - `Direction(x, y, z)` and `from_quaternion` accept their numbers exactly when all are finite, and not all are 0.
 - `from_matrix` accepts just those matrices that don't mirror, and whose rows are orthonormal to within 0.01.
 

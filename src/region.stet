@@ -12,6 +12,10 @@ pub type Fraction = F64 where 0.0 <= it <= 1.0
 // decide which draws are inside.
 const min_band_width = 1e-12
 
+// An edge that was worked out, such as pi * 13 / 13, can round to just past a pole. Up to this far
+// past, it's taken to be at the pole.
+const max_overshoot = 1e-12
+
 // When rounding puts a draw just outside its region, it's moved toward the middle depth by the
 // first of these fractions that brings it in.
 const pulls = [0.0, 1e-15, 1e-13, 1e-11, 1e-9, 1e-7, 1e-5, 1e-3, 1e-2, 1e-1, 0.5]
@@ -61,8 +65,8 @@ pub fn Region.cone(center: Direction, max_angle: F64) -> Region fails InputProbl
   claim succeeds == (0.0 <= max_angle <= pi + 1e-12)
   claim if succeeds { result.has_limits(center, 0.0, min(max_angle, pi)) }
 
-  if not (0.0 <= max_angle <= pi) { fail :angle_out_of_range }
-  Region { center, min_angle: 0.0, max_angle, shares: Shares.of_cone(max_angle), member: center }
+  outer = outer_edge(max_angle)
+  Region { center, min_angle: 0.0, max_angle: outer, shares: Shares.of_cone(outer), member: center }
 }
 
 // Returns the directions between two angles from `pole`. Its equator is at pi / 2.
@@ -76,21 +80,31 @@ pub fn Region.band(pole: Direction, min_angle: F64, max_angle: F64) -> Region fa
     result.has_limits(pole, max(min_angle, 0.0), min(max_angle, pi))
   }
 
-  if not (0.0 <= min_angle <= pi and 0.0 <= max_angle <= pi) { fail :angle_out_of_range }
-  if max_angle - min_angle < min_band_width { fail :band_too_thin }
+  (inner, outer) = (inner_edge(min_angle), outer_edge(max_angle))
+  if outer - inner < min_band_width { fail :band_too_thin }
 
-  (cosine, sine) = cosine_and_sine((min_angle + max_angle) / 2.0)
+  (cosine, sine) = cosine_and_sine((inner + outer) / 2.0)
   member = pole.tilted(cosine, sine, 0.0)
 
   // The middle is 5e-13 radians or more from each edge, which is hundreds of rounding errors.
-  if not (min_angle <= pole.angle_to(member) <= max_angle) { math_is_inaccurate() }
+  if not (inner <= pole.angle_to(member) <= outer) { math_is_inaccurate() }
   Region {
     center: pole,
-    min_angle,
-    max_angle,
-    shares: Shares.of_band(min_angle, max_angle),
+    min_angle: inner,
+    max_angle: outer,
+    shares: Shares.of_band(inner, outer),
     member,
   }
+}
+
+fn inner_edge(angle: F64) -> F64 fails InputProblem {
+  if not (-max_overshoot <= angle <= pi) { fail :angle_out_of_range }
+  max(angle, 0.0)
+}
+
+fn outer_edge(angle: F64) -> F64 fails InputProblem {
+  if not (0.0 <= angle <= pi + max_overshoot) { fail :angle_out_of_range }
+  min(angle, pi)
 }
 
 pub spec fn Region.has_limits(self, center: Direction, min_angle: F64, max_angle: F64) -> Bool {
