@@ -56,6 +56,13 @@ test "copies of a direction have a margin of 0, and one alone has the widest" (s
   }
 }
 
+test "three copies of a direction lie inside their own cone of confidence" {
+  reading = Direction(3.0, 0.0, 4.0)
+  report = Fisher.report([reading, reading, reading])
+  expect (report.center.x, report.center.y, report.center.z) == (0.6, 0.0, 0.8)
+  expect report.margin == 0.0 and report.cone.contains(reading)
+}
+
 expect Fisher.report([]) fails :no_observations
 
 expect Fisher.report([

@@ -48,6 +48,14 @@ test "copies of a rotation have a margin of 0, and one alone has the widest" (se
   }
 }
 
+test "a quaternion and its negative are copies, and one of them is their center" {
+  reading = Rotation.from_quaternion(1.0, 2.0, 3.0, 4.0)
+  negative = Rotation.from_quaternion(-1.0, -2.0, -3.0, -4.0)
+  report = RotationFisher.report([reading, negative, reading])
+  expect report.center == reading or report.center == negative
+  expect report.margin == 0.0
+}
+
 test "rotations a half turn apart get no report" {
   half_turn = Rotation.from_quaternion(0.0, 1.0, 2.0, 3.0)
   expect RotationFisher.report([Rotation.identity(), half_turn]) fails :no_preferred_direction
