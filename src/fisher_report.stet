@@ -53,6 +53,11 @@ pub fn Fisher.report(observations: [Direction], level: F64 = default_level) -> D
   claim if succeeds { result.count == observations.size }
   claim if succeeds and observations.size == 1 { result.margin == pi }
 
+  // Identical readings are their own center.
+  claim if 0.0 < level < 1.0 and are_copies(observations) {
+    succeeds and result.center == observations[0]
+  }
+
   check_level(level)
   (center, length) = fit_center(observations)
   count = observations.size
@@ -70,6 +75,10 @@ pub fn Fisher.report(observations: [Direction], level: F64 = default_level) -> D
     cone: Region.cone(center, margin),
     precision: precision_of(count, miss),
   }
+}
+
+spec fn are_copies(observations: [Direction]) -> Bool {
+  observations.size > 0 and every seen in observations { seen == observations[0] }
 }
 
 // Returns 0 for observations that their fit refuses as having no spread.

@@ -48,7 +48,7 @@ test "copies of a direction have a margin of 0, and one alone has the widest" (s
     for (count, chance, margin) in [(3, 0.0292909, 0.0), (1, 0.391625, pi)] {
       copies = List.filled(count, seen)
       report = Fisher.report(copies)
-      expect report.center.angle_to(seen) < 1e-15
+      expect report.center == seen and report.cone.contains(seen)
       expect report.strength == 1.0 and report.precision is none and report.margin == margin
       expect rounds_to(report.chance, chance)
       expect Fisher.fit(copies) fails :no_spread

@@ -46,6 +46,11 @@ pub fn RotationFisher.report(observations: [Rotation], level: F64 = default_leve
   claim if succeeds { result.count == observations.size }
   claim if succeeds and observations.size == 1 { result.margin == pi }
 
+  // Identical readings are their own center.
+  claim if 0.0 < level < 1.0 and are_copies(observations) {
+    succeeds and result.center == observations[0]
+  }
+
   check_level(level)
   (center, preference) = fit_center(observations)
   count = observations.size
@@ -62,5 +67,14 @@ pub fn RotationFisher.report(observations: [Rotation], level: F64 = default_leve
     strengths,
     chance: chi_squared_tail(9, 12.0 * F64(count) * unevenness),
     margin: doubled(margin_angle(:rotation, count, level, spread, first - second)),
+  }
+}
+
+// A quaternion and its negative are copies.
+spec fn are_copies(turns: [Rotation]) -> Bool {
+  first = turns.first() else return false
+  every turn in turns {
+    turn == first
+      or turn.w == -first.w and turn.x == -first.x and turn.y == -first.y and turn.z == -first.z
   }
 }

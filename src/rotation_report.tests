@@ -43,7 +43,7 @@ test "copies of a rotation have a margin of 0, and one alone has the widest" (se
   seen = RotationFisher.even().draw(edit rng)
   for (count, margin) in [(1, pi), (2, 0.0), (7, 0.0)] {
     report = RotationFisher.report(List.filled(count, seen))
-    expect report.center.angle_to(seen) < 3e-15
+    expect report.center == seen
     expect report.strengths[0] == 1.0 and report.margin == margin
   }
 }

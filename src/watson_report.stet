@@ -46,7 +46,16 @@ pub fn Watson.report_cluster(observations: [Axis], level: F64 = default_level) -
   claim if succeeds { result.count == observations.size }
   claim if succeeds and observations.size == 1 { result.margin == pi / 2.0 }
 
+  // Identical readings are their own center.
+  claim if 0.0 < level < 1.0 and are_copies(observations) {
+    succeeds and result.center == observations[0]
+  }
+
   report_on(observations, :nearest, level)
+}
+
+spec fn are_copies(axes: [Axis]) -> Bool {
+  axes.size > 0 and every axis in axes { axis == axes[0] }
 }
 
 // Says how far to trust `Watson.fit_girdle`. Observations that lie in one plane get a report too.

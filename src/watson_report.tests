@@ -147,7 +147,7 @@ test "copies of an axis get a report as a cluster, and cancel out as a girdle" (
   for (count, margin) in [(1, pi / 2.0), (2, 0.0), (7, 0.0)] {
     copies = List.filled(count, seen)
     report = Watson.report_cluster(copies)
-    expect report.center.angle_to(seen) < 1e-15
+    expect report.center == seen
     expect report.strengths[0] == 1.0 and report.margin == margin
     expect Watson.report_girdle(copies) fails :no_preferred_direction
   }

@@ -73,6 +73,16 @@ fn confirm_repeats() {
   two = List.filled(count / 2, Axis(1.0, 0.0, 0.2)) + List.filled(count / 2, Axis(1.0, 0.1, 0.2))
   confirm("the margin of two axes", Watson.report_girdle(two).margin == pi / 2.0)
   confirm("the fit of two axes", girdle_has_no_spread(two))
+
+  (reading, turn) = (Direction(3.0, 0.0, 4.0), Rotation.from_quaternion(1.0, 2.0, 3.0, 4.0))
+  confirm("copies of a direction", Fisher.report(List.filled(count, reading)).center == reading)
+  axis = Axis.along(reading)
+  confirm("copies of an axis", Watson.report_cluster(List.filled(count, axis)).center == axis)
+  center = RotationFisher.report(List.filled(count, turn)).center
+  confirm(
+    "copies of a rotation",
+    (center.w, center.x, center.y, center.z) == (turn.w, turn.x, turn.y, turn.z),
+  )
 }
 
 fn confirm_pairs(what: Str, region: Region, draws: [Direction]) {
