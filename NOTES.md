@@ -27,6 +27,7 @@
     center.
 15. Each balanced draw, taken alone, follows the density that's reported for it.
 16. Repeats never narrow the margin of a girdle of two axes.
+17. Identical readings are their own center.
 
 ## Other rules
 - Axes or rotations cancel out when no single center is best, as with two axes at right angles, or
@@ -35,6 +36,8 @@
 - Observations have no spread when they're within about 1e-14 radians of their center, or for a
   girdle, of one plane. That includes a single observation, and a girdle of two. The limit is looser
   where the center is barely preferred, since rounding then moves it more.
+- Readings are identical only if they're equal, or for rotations, if one quaternion is the other's
+  negative. Those that differ by rounding are averaged, and can lie outside their margin of 0.
 - A cone or a band includes its edges, though rounding can put a direction that I make for an edge
   on either side of it. A cone of angle 0 draws its center, where its density is infinite.
 - Rounding makes draws uneven in a cone under about 1e-14 radians, and in a far narrower one they're

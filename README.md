@@ -110,7 +110,7 @@ Each report takes a confidence level as its second argument, which is 0.95 unles
 | Field | What it is |
 |-|-|
 | `count` | the number of observations, n |
-| `center` | the center, exactly as the fit gives it |
+| `center` | the center, exactly as the fit gives it. For copies of one reading, it's exactly that reading |
 | `strength` | for directions, the length r of their mean |
 | `strengths` | for axes and rotations, the eigenvalues e1 ≥ e2 ≥ … of the mean outer product of their unit vectors or quaternions |
 | `chance` | the chance that even scatter would look this orderly, which is the chi-squared upper tail of the statistic below |
@@ -190,6 +190,7 @@ These hold for every call that returns, with rounding included. They don't say t
 
 **Reports**
 - A report refuses a level that isn't strictly between 0 and 1. Otherwise it fails just as its fit does, except that it accepts observations with no spread. Where the fit succeeds, the report has exactly its center.
+- One or more copies of a direction, of an axis taken as a cluster, or of a rotation get a report, whose center is exactly that reading. A quaternion and its negative are copies, and the first is their center.
 - No number in a report is NaN. Strengths and chances are from 0 to 1, and a margin is from 0 to π, or to π/2 for axes. This rule is checked on every call, and a strength or a chance that rounding put just outside is moved back in.
 - A report on a single observation has the widest margin. So does a report on a girdle in which no three axes are all over 1e-12 radians from each other. Any other sample in which the fit finds no spread has a margin of 0, unless it's a girdle whose axes are each within 1e-12 radians of one of two of them.
 - A report on two or more directions has a `precision` exactly when their fit succeeds. A report's `cone` has the report's center, and its margin as the angle.

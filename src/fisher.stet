@@ -127,14 +127,16 @@ pub fn Fisher.fit(observations: [Direction]) -> Fisher fails FitProblem {
 
   // The limits are written out, so that changing the code's constants breaks the proof.
   spec average = mean_vector(observations)
+  spec length = if are_copies(observations) { 1.0 } else { average.length() }
+  spec middle = if are_copies(observations) { observations[0] } else { direction_of(average) }
   claim if observations.is_empty() {
     fails FitProblem.no_observations
-  } else if average.length() <= 1e-12 {
+  } else if length <= 1e-12 {
     fails FitProblem.no_preferred_direction
-  } else if mean_miss(observations, direction_of(average)) * average.length() <= 1e-28 {
+  } else if mean_miss(observations, middle) * length <= 1e-28 {
     fails FitProblem.no_spread
   } else {
-    succeeds and result.cone.has_limits(direction_of(average), 0.0, pi)
+    succeeds and result.cone.has_limits(middle, 0.0, pi)
   }
 
   (center, preference) = fit_center(observations)
@@ -144,7 +146,11 @@ pub fn Fisher.fit(observations: [Direction]) -> Fisher fails FitProblem {
 
 // Returns the direction of the observations' mean, and its length.
 fn fit_center(observations: [Direction]) -> (Direction, F64) fails FitProblem {
-  if observations.is_empty() { fail :no_observations }
+  first = observations.first() else fail :no_observations
+
+  // Rounding would move the mean of copies off them.
+  if observations.all(seen => seen == first) { return (first, 1.0) }
+
   mean = mean_vector(observations)
   preference = mean.length()
   if preference <= min_preference { fail :no_preferred_direction }

@@ -83,6 +83,12 @@ pub fn RotationFisher.fit(observations: [Rotation]) -> RotationFisher fails FitP
 }
 
 fn fit_center(observations: [Rotation]) -> (Rotation, F64) fails FitProblem {
+  first = observations.first() else fail :no_observations
+
+  // Rounding would move the eigenvector of copies off them.
+  negative = [-first.w, -first.x, -first.y, -first.z]
+  if observations.all(seen => seen == first or parts_of(seen) == negative) { return (first, 1.0) }
+
   found = find_center(observations, :nearest, parts_of)
   [w, x, y, z] = found.line
   (rescale(w, x, y, z), found.preference)

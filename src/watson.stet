@@ -97,6 +97,11 @@ pub fn Watson.fit_girdle(observations: [Axis]) -> Watson fails FitProblem {
 }
 
 fn fit_center(observations: [Axis], end: End) -> (Axis, F64) fails FitProblem {
+  first = observations.first() else fail :no_observations
+
+  // Rounding would move the eigenvector of copies off them.
+  if end is :nearest and observations.all(seen => seen == first) { return (first, 1.0) }
+
   found = find_center(observations, end, parts_of)
   [x, y, z] = found.line
   (Axis.along(normalize(vec3(x, y, z))), found.preference)
