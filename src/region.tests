@@ -56,6 +56,17 @@ test "each draw takes its depth and its turn straight from the generator" (seed:
   expect draws == List.filled_by(4, _ => band.at(numbers.float(), numbers.float()))
 }
 
+test "cones around equal centers give the same draws from one seed" {
+  var rng = random.new(99), again = random.new(99)
+  cone = Region.cone(Direction(1.0, 0.0, 0.0), 0.3)
+  same = Region.cone(Direction(-1.0, 0.0, 0.0).opposite(), 0.3)
+  draws = cone.draws(edit rng, 100)
+  expect draws[0].angle_to(Direction(0.984426, -0.068804, 0.161778)) < 1e-6
+  expect same.draws(edit again, 100) == draws
+  expect same.balanced_draws(edit again, 100) == cone.balanced_draws(edit rng, 100)
+  expect same.at(0.5, 0.125) == cone.at(0.5, 0.125)
+}
+
 test "a draw on the edge stays inside, and is moved no more than rounding needs" {
   (low, high) = each((0.0, 1.0), (0.0, 1e-11), (1.0, 1.0 + 2e-12), (0.1, 3.0), (pi - 2e-12, pi))
   center = each(centers())

@@ -83,6 +83,13 @@ test "any concentration that's accepted can be drawn from" (
   expect draws.all(draw => cluster.log_density(draw).is_finite())
 }
 
+test "both ends of an axis give the same draws from one seed" {
+  var rng = random.new(99), again = random.new(99)
+  draws = Watson(Axis(1.0, 0.0, 0.0), 20.0).draws(edit rng, 100)
+  expect draws[0].angle_to(Axis(-0.967713, 0.245649, 0.056454)) < 1e-6
+  expect Watson(Axis(-1.0, 0.0, 0.0), 20.0).draws(edit again, 100) == draws
+}
+
 test "the concentration has limits at both ends" {
   var rng = random.new(8)
   up = at_angle(0.0)
