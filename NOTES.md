@@ -28,6 +28,7 @@
 15. Each balanced draw, taken alone, follows the density that's reported for it.
 16. Repeats never narrow the margin of a girdle of two axes.
 17. Identical readings are their own center.
+18. Equal settings and the same seed give equal draws.
 
 ## Other rules
 - Axes or rotations cancel out when no single center is best, as with two axes at right angles, or

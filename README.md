@@ -48,6 +48,7 @@ Each has `draw(edit rng)`, `draws(edit rng, count)` and `density(value)`, and al
 | `RotationFisher(center, k)` | rotations near the center | exp(k cos t) | `RotationFisher.fit` |
 
 - **Densities** add up to 1 over 4π steradians for directions, 2π steradians for axes, and 8π² cubic radians for rotations.
+- **Equal settings and the same seed give equal draws,** and so do the same numbers of your own. It doesn't matter which end of an axis you gave, or whether a zero is negative.
 - **Your own numbers.** For stratified or quasi-random sampling, `region.at(u, v)`, `fisher.at(u, v)` and `Rotation.even_at(u, v, w)` take numbers from 0 to 1 in place of a generator. A number outside that range panics. `even_at` gives different rotations for different triples strictly between 0 and 1, apart from rounding. A triple with a 0 or a 1 in it may share its rotation with others.
 - **Fits** are by maximum likelihood, which overestimates the concentration of a small sample. They fail with `:no_preferred_direction` if the observations cancel out, `:no_spread` if the concentration would be infinite, and `:no_observations` for an empty list.
 - **Limits** come from the precision of an F64. A concentration is from 0 to 1e30, or for Watson from -1e30, and a band is at least 1e-12 radians wide. A cone may be as narrow as 0. Bad settings fail with an `InputProblem`.
@@ -213,6 +214,7 @@ Watson and RotationFisher draw by rejection, in a loop that isn't proved to end.
 ## What's only tested
 - Draws follow their densities, and go evenly around their center at every distance from it. The densities add up to 1 and agree with textbook formulas. Draws are tried at concentrations from 0 to 1e18.
 - In balanced draws, the fresh draws follow the density, and so do the twins. Each pair starts with a new draw from the generator, and a seed repeats its list.
+- Equal settings give equal draws, from the same seed or the same numbers of your own.
 - `even_at` turns evenly spread numbers into evenly spread rotations, and reaches each one once.
 - Fits recover the distribution that was drawn from, and are likelier than rivals near and far.
 - Axes and rotations that cancel out are reported, and those with a preference just over 1e-12 get the center and concentration that theory gives.

@@ -173,7 +173,8 @@ fn Direction.tilted_vector(self, cosine: F64, sine: F64, turn: F64) -> Vec3<F64>
 fn Direction.perpendiculars(self) -> (Vec3<F64>, Vec3<F64>) {
   claim is_orthonormal(rows_of(@vector(), result.0, result.1), 1e-12)
 
-  side = F64.copysign(1.0, @z)
+  // The paper copies z's sign, but then 0 and -0 would give equal centers different draws.
+  side = if @z < 0.0 { -1.0 } else { 1.0 }
   scale = -1.0 / (side + @z)
   first = vec3(1.0 + side * @x * @x * scale, side * @x * @y * scale, -side * @x)
   second = vec3(@x * @y * scale, side + @y * @y * scale, -@y)
