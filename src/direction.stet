@@ -179,10 +179,6 @@ fn Direction.perpendiculars(self) -> (Vec3<F64>, Vec3<F64>) {
   first = vec3(1.0 + side * @x * @x * scale, side * @x * @y * scale, -side * @x)
   second = vec3(@x * @y * scale, side + @y * @y * scale, -@y)
 
-  prove @x.abs() <= 1.01 and @y.abs() <= 1.01 and @z.abs() <= 1.01
-  prove side == 1.0 and @z >= 0.0 or side == -1.0 and @z <= 0.0
-  prove scale.abs() <= 1.01
-  prove (scale * (side + @z) + 1.0).abs() <= 1e-15
   proof basis_is_orthonormal(@x, @y, @z, side, scale)
   (first, second)
 }

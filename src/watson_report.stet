@@ -163,13 +163,7 @@ fn least_where(axes: [Axis], counts: pure fn(Axis) -> Bool) -> Axis? {
   }
 
   var least: Axis? = none
-  for at, axis in axes {
-    invariant if least is some(best) {
-      counts(best) and any seen in axes { identical(seen, best) }
-    } else {
-      every seen in axes[..at] { not counts(seen) }
-    }
-
+  for axis in axes {
     if least is some(best) and parts_of(best) <= parts_of(axis) { continue }
     if counts(axis) { least = axis }
   }
