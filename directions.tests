@@ -1,6 +1,5 @@
 // Tests of every distribution together.
 
-import arrays
 import random
 import ./src/checks { Part }
 
@@ -13,10 +12,11 @@ fn with_any_zero(number: F64, edit rng: random.Rng) -> F64 {
 // zeros.
 fn all_draws(center: [Part; 3], others: [Part; 5], seed: u32, signs: Int) -> List<Direction> {
   var rng = random.new(seed), zeros = random.new(signs)
-  [x, y, z] = arrays.map(center, part => with_any_zero(F64(part), edit zeros))
-  [angle, inner, concentration, depth, turn] =
-    arrays.map(others, part => with_any_zero(F64(part.abs()) / 2.0, edit zeros))
-  pole = Direction(x, y, z)
+  parts = center.map(part => with_any_zero(F64(part), edit zeros))
+  numbers = others.map(part => with_any_zero(F64(part.abs()) / 2.0, edit zeros))
+  pole = Direction(parts[0], parts[1], parts[2])
+  (angle, inner, concentration) = (numbers[0], numbers[1], numbers[2])
+  (depth, turn) = (numbers[3], numbers[4])
 
   var draws = List<Direction>()
   for region in [Region.cone(pole, angle), Region.band(pole, inner, 2.0)] {
