@@ -87,6 +87,11 @@ pub fn rounds_to(figure: F64, expected: F64) -> Bool {
   figure.is_near(expected, F64.pow(10.0, expected.log10().floor()) * 5e-6)
 }
 
+// Returns whether parts agree with ones that were rounded to six decimals.
+pub fn parts_round_to(parts: [F64], expected: [F64]) -> Bool {
+  parts.size == expected.size and every i in 0..parts.size { parts[i].is_near(expected[i], 5e-7) }
+}
+
 // Small whole numbers often give copies, opposites and ties, and look like no bell curve.
 pub type Part = Int where -2 <= it <= 2
 

@@ -21,14 +21,15 @@ test "a report on a cluster of rotations" {
 
 // No two strengths are equal here, so a margin from the wrong ones would show.
 test "a report on rotations that spread more one way than another" {
-  report = RotationFisher.report([
+  turns = [
     Rotation.from_quaternion(4.0, 3.0, 0.0, 0.0),
     Rotation.from_quaternion(4.0, -3.0, 0.0, 0.0),
     Rotation.from_quaternion(12.0, 0.0, 5.0, 0.0),
     Rotation.from_quaternion(12.0, 0.0, -5.0, 0.0),
     Rotation.from_quaternion(24.0, 0.0, 0.0, 7.0),
     Rotation.from_quaternion(24.0, 0.0, 0.0, -7.0),
-  ])
+  ]
+  report = RotationFisher.report(turns)
   expect report.center.angle_to(Rotation.identity()) == 0.0
   for i, strength in [0.804557, 0.12, 0.0493097, 0.0261333] {
     expect rounds_to(report.strengths[i], strength)
@@ -36,6 +37,25 @@ test "a report on rotations that spread more one way than another" {
 
   expect rounds_to(report.chance, 0.000462084)
   expect rounds_to(report.margin, 0.896206)
+  expect rounds_to(RotationFisher.report(turns, 0.5).margin, 0.437754)
+  expect rounds_to(RotationFisher.report(turns, 0.99).margin, 1.17951)
+  expect rounds_to(RotationFisher.fit(turns).concentration, 4.24145)
+}
+
+test "scattered rotations could have any center" {
+  turns = [
+    Rotation.identity(),
+    Rotation.from_quaternion(0.0, 1.0, 0.0, 0.0),
+    Rotation.from_quaternion(0.0, 0.0, 1.0, 0.0),
+    Rotation.from_quaternion(0.0, 0.0, 0.0, 1.0),
+    Rotation.identity(),
+  ]
+  report = RotationFisher.report(turns)
+  expect report.center == Rotation.identity() and report.margin == pi
+  for i, strength in [0.4, 0.2, 0.2, 0.2] { expect rounds_to(report.strengths[i], strength) }
+
+  expect rounds_to(report.chance, 0.994250)
+  expect rounds_to(RotationFisher.fit(turns).concentration, 0.981895)
 }
 
 test "copies of a rotation have a margin of 0, and one alone has the widest" (seed: u32) {

@@ -22,6 +22,9 @@ test "a report on a cluster of axes" {
 
   expect rounds_to(report.chance, 0.00219918)
   expect rounds_to(report.margin, 0.351717)
+  expect rounds_to(Watson.report_cluster(cluster, 0.5).margin, 0.142414)
+  expect rounds_to(Watson.report_cluster(cluster, 0.99).margin, 0.500440)
+  expect rounds_to(Watson.fit_cluster(cluster).concentration, 11.6821)
 }
 
 test "a report on a girdle of axes" {
@@ -41,6 +44,9 @@ test "a report on a girdle of axes" {
 
   expect rounds_to(report.chance, 0.131055)
   expect rounds_to(report.margin, 0.574580)
+  expect rounds_to(Watson.report_girdle(girdle, 0.5).margin, 0.188835)
+  expect rounds_to(Watson.report_girdle(girdle, 0.99).margin, 1.06544)
+  expect rounds_to(-Watson.fit_girdle(girdle).concentration, 19.1327)
 }
 
 test "two axes say nothing of their plane's margin, and a third in it gives 0" {
@@ -64,6 +70,19 @@ test "entering either of two axes again leaves their girdle the widest margin" {
   expect rounds_to(report.chance, chance)
   expect report.margin == pi / 2.0
   expect Watson.fit_girdle(readings) fails :no_spread
+}
+
+test "repeats of two axes narrow a cluster's margin, and not a girdle's" {
+  (x, y) = (Axis(1.0, 0.0, 0.0), Axis(0.0, 1.0, 0.0))
+  readings = List.filled(15, x) + List.filled(5, y)
+  (cluster, girdle) = (Watson.report_cluster(readings), Watson.report_girdle(readings))
+  for report in [cluster, girdle] {
+    expect report.count == 20 and report.strengths == [0.75, 0.25, 0.0]
+    expect rounds_to(report.chance, 2.60328e-8)
+  }
+
+  expect cluster.center == x and rounds_to(cluster.margin, 0.296543)
+  expect girdle.center == Axis(0.0, 0.0, 1.0) and girdle.margin == pi / 2.0
 }
 
 // Returns the axis as it might be read again: from either end, at any length, or after a turn and
