@@ -11,6 +11,7 @@ import ./src/axis
 import ./src/direction
 import ./src/fisher
 import ./src/matrices
+import ./src/numbers
 import ./src/problems
 import ./src/region
 import ./src/rotation
@@ -22,7 +23,7 @@ pub type Axis = axis.Axis
 pub type Rotation = rotation.Rotation
 pub type Matrix = matrices.Matrix
 pub type Region = region.Region
-pub type Fraction = region.Fraction
+pub type Fraction = numbers.Fraction
 pub type Fisher = fisher.Fisher
 pub type Watson = watson.Watson
 pub type RotationFisher = rotation_fisher.RotationFisher

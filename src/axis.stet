@@ -1,6 +1,7 @@
 // Lines through the origin, which have no head or tail.
 
-import ./direction { Direction, fine_length }
+import ./direction { Direction }
+import ./numbers { fine_length }
 import ./problems { InputProblem }
 
 // `direction` is whichever end has a positive z, or if z is 0 then y, and then x.

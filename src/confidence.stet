@@ -2,7 +2,7 @@
 
 import math { pi }
 import ./falloff { Falloff }
-import ./problems { InputProblem, fraction_is_far_off, math_is_inaccurate }
+import ./problems { InputProblem, math_is_inaccurate }
 import ./tails { f_quantile }
 
 pub const default_level = 0.95
@@ -55,12 +55,4 @@ fn widening(kind: Falloff, spare: F64, level: F64) -> F64 {
     :girdle => (2.0 * surprise / spare).expm1()
     :rotation => f_quantile(3.0 * spare, level) / spare
   }
-}
-
-// Takes a figure that's from 0 to 1 but for rounding, and puts it in that range.
-pub fn to_fraction(figure: F64) -> F64 {
-  claim 0.0 <= result <= 1.0
-
-  if not (-1e-12 <= figure <= 1.0 + 1e-12) { fraction_is_far_off() }
-  figure.clamp(0.0, 1.0)
 }

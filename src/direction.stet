@@ -6,6 +6,7 @@ import math { tau }
 import vectors { Vec3, vec3 }
 import ./circle { cosine_and_sine, is_on_circle, scaled_circle }
 import ./matrices { Matrix, is_orthonormal }
+import ./numbers { fine_length, ratio, tiny }
 import ./problems { InputProblem, length_is_far_off, math_is_inaccurate }
 
 pub type Direction { pub readonly x: F64, pub readonly y: F64, pub readonly z: F64 }
@@ -29,15 +30,6 @@ pub fn Direction.new(x: F64, y: F64, z: F64) -> Direction fails InputProblem {
   // Dividing by the largest part first keeps the squares from overflowing or vanishing.
   largest = max(x.abs(), max(y.abs(), z.abs()))
   normalize(vec3(ratio(x, largest), ratio(y, largest), ratio(z, largest)))
-}
-
-internal fn ratio(part: F64, largest: F64) -> F64 {
-  spec is_usable = largest > 0.0 and largest.is_finite()
-  claim if is_usable and part.abs() <= largest { result.abs() <= 1.0 }
-  claim if is_usable and part.abs() == largest { result.abs() == 1.0 }
-
-  prove if is_usable and part == largest { part / largest == 1.0 }
-  part / largest
 }
 
 // Returns the direction at an angle from +z, and an azimuth that runs from +x toward +y.
@@ -123,20 +115,6 @@ pub fn Direction.angle_to(self, other: Direction) -> F64 {
 
   // The arccosine of the dot product would lose half its digits near 0 and pi.
   2.0 * chord.atan2((@vector() + other.vector()).length())
-}
-
-// At this scale the sphere is flat to the last digit. Far below it, squares round to 0.
-internal const tiny = 1e-100
-
-// Returns a vector's length, even if its parts are too small to square.
-internal fn fine_length(v: Vec3<F64>) -> F64 {
-  claim (result == 0.0) == (v.x == 0.0 and v.y == 0.0 and v.z == 0.0)
-
-  length = v.length()
-  if length >= tiny { return length }
-  largest = v.max_abs_component()
-  if largest == 0.0 { return 0.0 }
-  largest * vec3(ratio(v.x, largest), ratio(v.y, largest), ratio(v.z, largest)).length()
 }
 
 // Returns the direction at some angle from this one, given that angle's cosine and sine. `turn`

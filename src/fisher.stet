@@ -7,8 +7,9 @@ import random { Rng }
 import vectors { Vec3, vec3 }
 import ./direction { Direction, normalize }
 import ./falloff { Falloff, max_concentration, min_preference }
+import ./numbers { Fraction }
 import ./problems { FitProblem, InputProblem, length_is_far_off, math_is_inaccurate }
-import ./region { Fraction, Region, is_balanced }
+import ./region { Region, is_balanced }
 
 // The density is proportional to exp(concentration * cos(angle from the center)) inside `cone`, and
 // is 0 outside it.

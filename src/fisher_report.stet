@@ -3,9 +3,10 @@
 part of fisher
 
 import math { pi }
-import ./confidence { check_level, default_level, doubled, margin_angle, to_fraction }
+import ./confidence { check_level, default_level, doubled, margin_angle }
 import ./direction { Direction }
 import ./falloff { has_no_spread }
+import ./numbers { to_fraction }
 import ./problems {
   FitProblem, InputProblem, fraction_is_far_off, length_is_far_off, math_is_inaccurate,
 }

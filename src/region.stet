@@ -3,10 +3,9 @@
 import math { pi }
 import random { Rng }
 import ./circle { cosine_and_sine, is_on_circle }
-import ./direction { Direction, are_twins, tiny }
+import ./direction { Direction, are_twins }
+import ./numbers { Fraction, tiny }
 import ./problems { InputProblem, math_is_inaccurate }
-
-pub type Fraction = F64 where 0.0 <= it <= 1.0
 
 // Angles between directions are only good to about 1e-15, so in a thinner band, rounding would
 // decide which draws are inside.

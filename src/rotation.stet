@@ -6,13 +6,13 @@ part rotation_lemmas
 import math { pi, tau }
 import vectors { Vec3, vec3, vec4 }
 import ./circle { cosine_and_sine, cosine_and_sine_full_range, is_on_circle, scaled_circle }
-import ./direction { Direction, fine_length, is_as_long_as_a_direction, normalize, ratio }
+import ./direction { Direction, is_as_long_as_a_direction, normalize }
 import ./matrices {
   Matrix, columns, determinant, is_nearly_in_range, is_nudged, is_orthonormal, keeps_lengths,
   row_product, stays_a_rotation,
 }
+import ./numbers { Fraction, fine_length, ratio }
 import ./problems { InputProblem, length_is_far_off, math_is_inaccurate }
-import ./region { Fraction }
 
 // A unit quaternion, whose real part is `w`. Negating all four parts gives the same rotation, so
 // compare two by `angle_to`.

@@ -2,8 +2,8 @@
 // matrix, which is the mean of each vector's product with its own transpose.
 
 import math { ExactSum }
-import ./confidence { to_fraction }
 import ./falloff { min_preference }
+import ./numbers { to_fraction }
 import ./problems { FitProblem }
 
 // The line that the vectors lie nearest to, or farthest from.
