@@ -198,6 +198,7 @@ pub fn Rotation.matrix(self) -> Matrix {
 
   [top, middle, bottom] = @plain_matrix()
   rows = [clamp_row(top), clamp_row(middle), clamp_row(bottom)]
+  proof plain_matrix_is_a_rotation(self)
   proof entries_are_nearly_in_range(self)
   proof stays_a_rotation(plain, rows)
   rows
@@ -211,35 +212,12 @@ fn clamp_row(row: [F64; 3]) -> [F64; 3] {
 
 // The quaternion's length is only 1 to within rounding, which can carry an entry just past -1 or 1.
 fn Rotation.plain_matrix(self) -> Matrix {
-  claim (determinant(result) - 1.0).abs() <= 2e-13
-  claim is_orthonormal(result, 2e-13)
-  claim is_orthonormal(columns(result), 2e-13)
-
   (w, x, y, z) = (@w, @x, @y, @z)
-  rows = [
+  [
     [w * w + x * x - y * y - z * z, 2.0 * (x * y - w * z), 2.0 * (x * z + w * y)],
     [2.0 * (x * y + w * z), w * w - x * x + y * y - z * z, 2.0 * (y * z - w * x)],
     [2.0 * (x * z - w * y), 2.0 * (y * z + w * x), w * w - x * x - y * y + z * z],
   ]
-
-  // But for rounding, the determinant and each row's squared length are powers of the quaternion's
-  // length.
-  spec squared_length = w * w + x * x + y * y + z * z
-  prove w.abs() <= 1.01 and x.abs() <= 1.01 and y.abs() <= 1.01 and z.abs() <= 1.01
-  prove (squared_length * squared_length - 1.0).abs() <= 3e-14
-  prove (squared_length * squared_length * squared_length - 1.0).abs() <= 5e-14
-  prove (determinant(rows) - squared_length * squared_length * squared_length).abs() <= 1e-13
-  prove (row_product(rows[0], rows[0]) - squared_length * squared_length).abs() <= 1e-13
-  prove (row_product(rows[1], rows[1]) - squared_length * squared_length).abs() <= 1e-13
-  prove (row_product(rows[2], rows[2]) - squared_length * squared_length).abs() <= 1e-13
-  spec cs = columns(rows)
-  prove (row_product(cs[0], cs[0]) - squared_length * squared_length).abs() <= 1e-13
-  prove (row_product(cs[1], cs[1]) - squared_length * squared_length).abs() <= 1e-13
-  prove (row_product(cs[2], cs[2]) - squared_length * squared_length).abs() <= 1e-13
-  prove row_product(cs[0], cs[1]).abs() <= 2e-13
-  prove row_product(cs[0], cs[2]).abs() <= 2e-13
-  prove row_product(cs[1], cs[2]).abs() <= 2e-13
-  rows
 }
 
 pub fn Rotation.rotate_vector(self, v: Vec3<F64>) -> Vec3<F64> {
@@ -267,9 +245,3 @@ pub fn Rotation.rotate(self, direction: Direction) -> Direction {
 }
 
 fn row_vector(row: [F64; 3]) -> Vec3<F64> { vec3(row[0], row[1], row[2]) }
-
-proof fn two_circles(r: F64, s: F64, w: F64, x: F64, y: F64, z: F64) {
-  require is_on_circle(r, s), is_on_circle(w, x), is_on_circle(y, z)
-
-  claim can_rescale(r * w, r * x, s * y, s * z)
-}

@@ -1,9 +1,44 @@
-// Why rounding can't carry an entry of a rotation's matrix far past -1 or 1.
+// The facts about rounding that rotation.stet's proofs use.
 
 part of rotation
 
-import ./matrices { is_nearly_in_range }
+import ./circle { is_on_circle }
+import ./matrices { columns, determinant, is_nearly_in_range, is_orthonormal, row_product }
 
+proof fn two_circles(r: F64, s: F64, w: F64, x: F64, y: F64, z: F64) {
+  require is_on_circle(r, s), is_on_circle(w, x), is_on_circle(y, z)
+
+  claim can_rescale(r * w, r * x, s * y, s * z)
+}
+
+proof fn plain_matrix_is_a_rotation(turn: Rotation) {
+  spec rows = turn.plain_matrix()
+  claim (determinant(rows) - 1.0).abs() <= 2e-13
+  claim is_orthonormal(rows, 2e-13)
+  claim is_orthonormal(columns(rows), 2e-13)
+
+  (w, x, y, z) = (turn.w, turn.x, turn.y, turn.z)
+
+  // But for rounding, the determinant and each row's squared length are powers of the quaternion's
+  // length.
+  squared_length = w * w + x * x + y * y + z * z
+  prove w.abs() <= 1.01 and x.abs() <= 1.01 and y.abs() <= 1.01 and z.abs() <= 1.01
+  prove (squared_length * squared_length - 1.0).abs() <= 3e-14
+  prove (squared_length * squared_length * squared_length - 1.0).abs() <= 5e-14
+  prove (determinant(rows) - squared_length * squared_length * squared_length).abs() <= 1e-13
+  prove (row_product(rows[0], rows[0]) - squared_length * squared_length).abs() <= 1e-13
+  prove (row_product(rows[1], rows[1]) - squared_length * squared_length).abs() <= 1e-13
+  prove (row_product(rows[2], rows[2]) - squared_length * squared_length).abs() <= 1e-13
+  cs = columns(rows)
+  prove (row_product(cs[0], cs[0]) - squared_length * squared_length).abs() <= 1e-13
+  prove (row_product(cs[1], cs[1]) - squared_length * squared_length).abs() <= 1e-13
+  prove (row_product(cs[2], cs[2]) - squared_length * squared_length).abs() <= 1e-13
+  prove row_product(cs[0], cs[1]).abs() <= 2e-13
+  prove row_product(cs[0], cs[2]).abs() <= 2e-13
+  prove row_product(cs[1], cs[2]).abs() <= 2e-13
+}
+
+// Rounding can't carry an entry far past -1 or 1.
 proof fn entries_are_nearly_in_range(turn: Rotation) {
   spec rows = turn.plain_matrix()
   claim is_nearly_in_range(rows[0]) and is_nearly_in_range(rows[1]) and is_nearly_in_range(rows[2])
