@@ -25,7 +25,8 @@ pub type Region {
   pub readonly min_angle: F64,
   pub readonly max_angle: F64,
   shares: Shares,
-  // This is the draw of last resort, for a cone that's narrower than a rounding error.
+  // This is the draw of last resort, for a cone that's narrower than a rounding error. A band never
+  // needs it, but has one so that its draws are proved to be inside too.
   member: Direction,
 }
   claim @min_angle <= @center.angle_to(@member) <= @max_angle
@@ -142,14 +143,27 @@ pub fn Region.at(self, depth: Fraction, turn: Fraction) -> Direction {
   claim never panics except [math_is_inaccurate]
   claim @contains(result)
 
+  single = @pull_inside(depth, turn, draw => if @contains(draw) { draw } else { none })
+  if single is some(inside) { return inside }
+  @member
+}
+
+// Tries the draw at this depth and turn, and then at each of the `pulls`, and returns the first
+// thing that `accept` makes of one. In a band, the last pull leaves hundreds of rounding errors to
+// each edge, so only a cone that's narrower than one gets none.
+inline fn Region.pull_inside<T>(
+  self,
+  depth: Fraction,
+  turn: Fraction,
+  accept: pure fn(Direction) -> T?,
+) -> T? {
   for pull in pulls {
     (cosine, sine) = @shares.angle_at(depth + (0.5 - depth) * pull)
     prove is_on_circle(cosine, sine)
-    direction = @center.tilted(cosine, sine, turn)
-    if @contains(direction) { return direction }
+    if accept(@center.tilted(cosine, sine, turn)) is some(accepted) { return accepted }
   }
 
-  @member
+  none
 }
 
 // Returns the cosine and sine of the angle from the center at this depth.
@@ -239,16 +253,15 @@ fn Region.pair_at(self, depth: Fraction, turn: Fraction) -> (Direction, Directio
   claim @contains(result.0) and @contains(result.1)
   claim are_twins(@center, result.0, result.1)
 
-  for pull in pulls {
-    (cosine, sine) = @shares.angle_at(depth + (0.5 - depth) * pull)
-    prove is_on_circle(cosine, sine)
-    draw = @center.tilted(cosine, sine, turn)
+  pair = @pull_inside(depth, turn, draw => {
     twin = draw.twin_about(@center)
-    if @contains(draw) and @contains(twin) { return (draw, twin) }
-  }
+    if @contains(draw) and @contains(twin) { (draw, twin) } else { none }
+  })
 
-  // In a band, the last pull leaves hundreds of rounding errors to each edge. So this is a cone
-  // that's narrower than one, and its center is its own twin.
+  if pair is some(inside) { return inside }
+
+  // Only a cone gets this far, and its `member` is its center, so this is the same last resort as
+  // in `at`. It has to be named as the center, since a band's `member` isn't its own twin.
   if not @contains(@center) { math_is_inaccurate() }
   (@center, @center)
 }
