@@ -89,7 +89,7 @@ fn fit_center(observations: [Rotation]) -> (Rotation, F64) fails FitProblem {
   negative = [-first.w, -first.x, -first.y, -first.z]
   if observations.all(seen => seen == first or parts_of(seen) == negative) { return (first, 1.0) }
 
-  found = find_center(observations, :nearest, parts_of)
+  found = find_center(observations, :rotation, parts_of)
   [w, x, y, z] = found.line
   (rescale(w, x, y, z), found.preference)
 }

@@ -2,23 +2,21 @@
 // matrix, which is the mean of each vector's product with its own transpose.
 
 import math { ExactSum }
-import ./falloff { min_preference }
+import ./falloff { Falloff, min_preference }
 import ./numbers { to_fraction }
 import ./problems { FitProblem }
-
-// The line that the vectors lie nearest to, or farthest from.
-pub type End = nearest | farthest
 
 // `preference` is the gap between this line's eigenvalue and the next, from 0 to 1.
 pub data Center<n> { line: [F64; n], preference: F64 }
 
-pub fn find_center<T, n>(observations: [T], end: End, parts: fn(T) -> [F64; n]) -> Center<n>
+// Returns the line that the vectors lie nearest to, or for a girdle, farthest from.
+pub fn find_center<T, n>(observations: [T], falloff: Falloff, parts: fn(T) -> [F64; n]) -> Center<n>
     fails FitProblem {
   if observations.is_empty() { fail :no_observations }
   var matrix = scatter_matrix(observations, parts)
   lines = diagonalize(edit matrix)
 
-  scores = List.filled_by(n, i => if end is :nearest { matrix[i][i] } else { -matrix[i][i] })
+  scores = List.filled_by(n, i => if falloff is :girdle { -matrix[i][i] } else { matrix[i][i] })
   best = clear_winner(scores) else fail :no_preferred_direction
   Center { line: lines[best], preference: lead(scores, best) }
 }
@@ -43,6 +41,21 @@ pub fn find_strengths<T, n>(observations: [T], parts: fn(T) -> [F64; n]) -> [F64
   for i in 0..n { strengths[i] = to_fraction(strengths[i] / total) }
 
   strengths
+}
+
+// The first strengths are along the center, or a girdle's plane, and the rest are across it. This
+// adds up the rest, since taking the first from 1 would lose a tight cluster's digits.
+pub fn fine_miss(strengths: [F64], falloff: Falloff) -> F64 {
+  var miss = 0.0
+  for i in falloff.along..strengths.size { miss += strengths[i] }
+  miss
+}
+
+// Returns the gap between the last strength that's along, and the first that's across.
+pub fn fine_preference(strengths: [F64], falloff: Falloff) -> F64 {
+  require falloff.along < strengths.size
+
+  strengths[falloff.along - 1] - strengths[falloff.along]
 }
 
 fn parts_along<n>(lines: [[F64; n]; n], vector: [F64; n]) -> [F64; n] {

@@ -10,10 +10,16 @@ import ./circle { is_on_circle }
 import ./direction { Direction, normalize }
 import ./falloff { Falloff, max_concentration }
 import ./problems { FitProblem, InputProblem, length_is_far_off, math_is_inaccurate }
-import ./scatter { End, find_center }
+import ./scatter { find_center }
 
 // The density is proportional to exp(concentration * cos(angle from the center)^2).
-pub type Watson { pub readonly center: Axis, pub readonly concentration: F64, log_peak: F64 }
+pub type Watson {
+  pub readonly center: Axis,
+  pub readonly concentration: F64,
+  // This is :axis for a cluster, or :girdle. Only `build` reads that from the concentration's sign.
+  falloff: Falloff,
+  log_peak: F64,
+}
 
 // A positive concentration gathers axes around `center`. A negative one gathers them in a girdle,
 // along the plane at right angles to it. A large one spreads draws by about
@@ -32,12 +38,9 @@ pub fn Watson.new(center: Axis, concentration: F64) -> Watson fails InputProblem
 pub fn Watson.even() -> Watson { build(Axis.along(Direction.plus_z()), 0.0) }
 
 fn build(center: Axis, concentration: F64) -> Watson {
-  mean_height = falloff_for(concentration).mean_height(concentration.abs())
-  Watson { center, concentration, log_peak: -(2.0 * pi * mean_height).ln() }
-}
-
-fn falloff_for(concentration: F64) -> Falloff {
-  if concentration < 0.0 { :girdle } else { :axis }
+  falloff: Falloff = if concentration < 0.0 { :girdle } else { :axis }
+  mean_height = falloff.mean_height(concentration.abs())
+  Watson { center, concentration, falloff, log_peak: -(2.0 * pi * mean_height).ln() }
 }
 
 // Returns the probability per steradian. Each axis counts once, so they cover 2 * pi in all.
@@ -45,23 +48,22 @@ pub fn Watson.density(self, axis: Axis) -> F64 { @log_density(axis).exp() }
 
 // Returns the density's natural logarithm, even where the density is too small for an F64.
 pub fn Watson.log_density(self, axis: Axis) -> F64 {
-  miss = if @concentration < 0.0 { girdle_miss(@center, axis) } else { axis_miss(@center, axis) }
-  @log_peak - @concentration.abs() * miss
+  @log_peak - @concentration.abs() * miss_of(axis, @center, @falloff)
 }
 
-fn axis_miss(center: Axis, axis: Axis) -> F64 {
-  center.direction.vector().cross(axis.direction.vector()).length_squared()
-}
-
-fn girdle_miss(pole: Axis, axis: Axis) -> F64 {
-  pole.direction.vector().dot(axis.direction.vector()).powi(2)
+// Returns the squared sine of an axis's angle from a cluster's center, or from a girdle's plane.
+fn miss_of(axis: Axis, center: Axis, falloff: Falloff) -> F64 {
+  (from, to) = (center.direction.vector(), axis.direction.vector())
+  if falloff is :girdle { from.dot(to).powi(2) } else { from.cross(to).length_squared() }
 }
 
 pub fn Watson.draw(self, edit rng: Rng) -> Axis {
   claim never panics except [math_is_inaccurate]
 
-  (across, along) = falloff_for(@concentration).draw_lengths(@concentration.abs(), edit rng)
-  (cosine, sine) = if @concentration < 0.0 { (across, along) } else { (along, across) }
+  (across, along) = @falloff.draw_lengths(@concentration.abs(), edit rng)
+
+  // What's across a girdle is along its pole.
+  (cosine, sine) = if @falloff is :girdle { (across, along) } else { (along, across) }
   prove is_on_circle(cosine, sine)
   Axis.along(@center.direction.tilted(cosine, sine, rng.float()))
 }
@@ -80,8 +82,8 @@ pub fn Watson.fit_cluster(observations: [Axis]) -> Watson fails FitProblem {
   claim (fails FitProblem.no_observations) == observations.is_empty()
   claim if succeeds { 0.0 <= result.concentration <= 1e30 }
 
-  (center, preference) = fit_center(observations, :nearest)
-  build(center, Falloff.axis.fit_rate(mean_miss(observations, center, :nearest), preference))
+  (center, preference) = fit_center(observations, :axis)
+  build(center, Falloff.axis.fit_rate(mean_miss(observations, center, :axis), preference))
 }
 
 // Returns the girdle that makes the observations likeliest. Its center is the pole of their plane,
@@ -92,28 +94,23 @@ pub fn Watson.fit_girdle(observations: [Axis]) -> Watson fails FitProblem {
   claim (fails FitProblem.no_observations) == observations.is_empty()
   claim if succeeds { -1e30 <= result.concentration <= 0.0 }
 
-  (pole, preference) = fit_center(observations, :farthest)
-  build(pole, -Falloff.girdle.fit_rate(mean_miss(observations, pole, :farthest), preference))
+  (pole, preference) = fit_center(observations, :girdle)
+  build(pole, -Falloff.girdle.fit_rate(mean_miss(observations, pole, :girdle), preference))
 }
 
-fn fit_center(observations: [Axis], end: End) -> (Axis, F64) fails FitProblem {
+fn fit_center(observations: [Axis], falloff: Falloff) -> (Axis, F64) fails FitProblem {
   first = observations.first() else fail :no_observations
 
-  // Rounding would move the eigenvector of copies off them.
-  if end is :nearest and observations.all(seen => seen == first) { return (first, 1.0) }
+  // Rounding would move the eigenvector of copies off them. As a girdle, they cancel out.
+  if falloff is not :girdle and observations.all(seen => seen == first) { return (first, 1.0) }
 
-  found = find_center(observations, end, parts_of)
+  found = find_center(observations, falloff, parts_of)
   [x, y, z] = found.line
   (Axis.along(normalize(vec3(x, y, z))), found.preference)
 }
 
 fn parts_of(axis: Axis) -> [F64; 3] { [axis.direction.x, axis.direction.y, axis.direction.z] }
 
-fn mean_miss(observations: [Axis], center: Axis, end: End) -> F64 {
-  total = match end {
-    :nearest => math.sum_of(observations, seen => axis_miss(center, seen))
-    :farthest => math.sum_of(observations, seen => girdle_miss(center, seen))
-  }
-
-  total / F64(observations.size)
+fn mean_miss(observations: [Axis], center: Axis, falloff: Falloff) -> F64 {
+  math.sum_of(observations, seen => miss_of(seen, center, falloff)) / F64(observations.size)
 }

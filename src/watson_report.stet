@@ -9,7 +9,7 @@ import ./falloff { Falloff, has_no_spread }
 import ./problems {
   FitProblem, InputProblem, fraction_is_far_off, length_is_far_off, math_is_inaccurate,
 }
-import ./scatter { End, find_strengths }
+import ./scatter { find_strengths, fine_miss, fine_preference }
 import ./tails { chi_squared_tail }
 
 pub type AxisReport {
@@ -51,7 +51,7 @@ pub fn Watson.report_cluster(observations: [Axis], level: F64 = default_level) -
     succeeds and result.center == observations[0]
   }
 
-  report_on(observations, :nearest, level)
+  report_on(observations, :axis, level)
 }
 
 spec fn are_copies(axes: [Axis]) -> Bool {
@@ -82,7 +82,7 @@ pub fn Watson.report_girdle(observations: [Axis], level: F64 = default_level) ->
   // Any two axes lie in a plane, so it takes a third to say anything of the margin.
   claim if succeeds and not has_three_distinct(observations) { result.margin == pi / 2.0 }
 
-  report_on(observations, :farthest, level)
+  report_on(observations, :girdle, level)
 }
 
 spec fn has_three_distinct(axes: [Axis]) -> Bool {
@@ -102,35 +102,27 @@ spec fn are_distinct(a: Axis, b: Axis) -> Bool {
   a.direction.vector().cross(b.direction.vector()).length_squared() > 1e-24
 }
 
-fn report_on(observations: [Axis], end: End, level: F64) -> AxisReport
+fn report_on(observations: [Axis], falloff: Falloff, level: F64) -> AxisReport
     fails InputProblem | FitProblem {
   check_level(level)
-  (center, preference) = fit_center(observations, end)
+  (center, preference) = fit_center(observations, falloff)
   count = observations.size
   strengths = find_strengths(observations, parts_of)
-  [first, second, third] = strengths
-
-  // A cluster's miss is also 1 - first, but that loses a tight one's digits.
-  (kind, measured, gap) = match end {
-    :nearest => (Falloff.axis, second + third, first - second)
-    :farthest => (Falloff.girdle, third, second - third)
-  }
-
-  miss = if has_no_spread(mean_miss(observations, center, end), preference) {
+  miss = if has_no_spread(mean_miss(observations, center, falloff), preference) {
     0.0
   } else {
-    measured
+    fine_miss(strengths, falloff)
   }
 
   // Repeats of the two axes that fix a plane say no more of its margin than those two do.
-  informative = if end is :farthest and is_two_axes(observations) { min(count, 2) } else { count }
+  informative = if falloff is :girdle and is_two_axes(observations) { min(count, 2) } else { count }
   unevenness = math.sum_of(strengths, strength => (strength - 1.0 / 3.0).powi(2))
   AxisReport {
     count,
     center,
     strengths,
     chance: chi_squared_tail(5, 7.5 * F64(count) * unevenness),
-    margin: margin_angle(kind, informative, level, miss, gap),
+    margin: margin_angle(falloff, informative, level, miss, fine_preference(strengths, falloff)),
   }
 }
 
@@ -140,7 +132,7 @@ const max_repeat_miss = 1e-24
 fn is_repeat(axis: Axis, of: Axis) -> Bool {
   claim result == not are_distinct(of, axis)
 
-  axis_miss(of, axis) <= max_repeat_miss
+  miss_of(axis, of, :axis) <= max_repeat_miss
 }
 
 // Whether every observation repeats one of two. A repeat of a repeat needn't be a repeat, so those
