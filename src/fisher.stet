@@ -145,6 +145,10 @@ pub fn Fisher.fit(observations: [Direction]) -> Fisher fails FitProblem {
   Fisher { cone: Region.sphere_around(center), concentration: rate / 2.0 }
 }
 
+spec fn are_copies(observations: [Direction]) -> Bool {
+  observations.size > 0 and every seen in observations { seen == observations[0] }
+}
+
 // Returns the direction of the observations' mean, and its length.
 fn fit_center(observations: [Direction]) -> (Direction, F64) fails FitProblem {
   first = observations.first() else fail :no_observations

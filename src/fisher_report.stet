@@ -78,10 +78,6 @@ pub fn Fisher.report(observations: [Direction], level: F64 = default_level) -> D
   }
 }
 
-spec fn are_copies(observations: [Direction]) -> Bool {
-  observations.size > 0 and every seen in observations { seen == observations[0] }
-}
-
 // Returns 0 for observations that their fit refuses as having no spread.
 fn miss_beyond_rounding(miss: F64, length: F64) -> F64 {
   claim 0.0 <= result <= 1.0

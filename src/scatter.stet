@@ -12,7 +12,8 @@ pub data Center<n> { line: [F64; n], preference: F64 }
 // Returns the line that the vectors lie nearest to, or for a girdle, farthest from.
 pub fn find_center<T, n>(observations: [T], falloff: Falloff, parts: fn(T) -> [F64; n]) -> Center<n>
     fails FitProblem {
-  if observations.is_empty() { fail :no_observations }
+  require not observations.is_empty()
+
   var matrix = scatter_matrix(observations, parts)
   lines = diagonalize(edit matrix)
 
