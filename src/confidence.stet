@@ -7,6 +7,9 @@ import ./tails { f_quantile }
 
 pub const default_level = 0.95
 
+// A margin this wide leaves out no axis, and one of twice this leaves out no direction or rotation.
+pub const widest_angle = pi / 2.0
+
 pub fn check_level(level: F64) fails InputProblem {
   if not (0.0 < level < 1.0) { fail :level_out_of_range }
 }
@@ -29,11 +32,11 @@ pub fn margin_angle(
 
   // One observation fixes a center, and two fix a plane. Only the rest say anything of the spread.
   spare = count - if kind is :girdle { 2 } else { 1 }
-  if spare <= 0 { return pi / 2.0 }
+  if spare <= 0 { return widest_angle }
   if mean_miss == 0.0 { return 0.0 }
 
   squared_sine = widening(kind, F64(spare), level) * mean_miss / preference
-  if squared_sine >= 1.0 { return pi / 2.0 }
+  if squared_sine >= 1.0 { return widest_angle }
   angle = squared_sine.sqrt().asin()
   if not (0.0 <= angle <= pi / 2.0) { math_is_inaccurate() }
   angle

@@ -1,6 +1,6 @@
 // The Watson distribution, a bell curve for headless axes.
 
-part watson_report
+part two_axes, watson_report
 
 import math { pi }
 import random { Rng }
