@@ -28,8 +28,12 @@ pub const min_preference = 1e-12
 // This is the miss of about 1e-14 radians, which is near what rounding alone can cause.
 const min_miss = 1e-28
 
+// What a fit and its report both find first. `miss` is the observations' mean miss, and
+// `preference` is how clearly they single out their center.
+pub data Estimate<T> { center: T, miss: F64, preference: F64 }
+
 // The weaker the preference, the more rounding moves the center, and that adds to the misses.
-pub fn has_no_spread(mean_miss: F64, preference: F64) -> Bool { mean_miss * preference <= min_miss }
+pub fn has_no_spread(miss: F64, preference: F64) -> Bool { miss * preference <= min_miss }
 
 // Returns the mean of exp(-rate * miss) over even draws, which scales a density to add up to 1.
 pub fn Falloff.mean_height(self, rate: F64) -> F64 {
@@ -87,12 +91,12 @@ fn Falloff.mean_miss(self, rate: F64) -> F64 {
 }
 
 // Returns the rate that makes observations with this mean miss likeliest, which is the one whose
-// draws have the same mean. `preference` is how clearly the observations single out their center.
-pub fn Falloff.fit_rate(self, mean_miss: F64, preference: F64) -> F64 fails FitProblem {
-  claim if mean_miss * preference <= 1e-28 { fails FitProblem.no_spread } else { succeeds }
+// draws have the same mean.
+pub fn Falloff.fit_rate(self, miss: F64, preference: F64) -> F64 fails FitProblem {
+  claim if miss * preference <= 1e-28 { fails FitProblem.no_spread } else { succeeds }
   claim if succeeds { 0.0 <= result <= 1e30 }
 
-  if has_no_spread(mean_miss, preference) { fail :no_spread }
+  if has_no_spread(miss, preference) { fail :no_spread }
 
   // The mean falls as the rate rises. Halving a range of bit patterns finds any size of rate to its
   // last digit in 64 steps.
@@ -101,7 +105,7 @@ pub fn Falloff.fit_rate(self, mean_miss: F64, preference: F64) -> F64 fails FitP
     decreases high - low
 
     middle = low + (high - low) / 2
-    if @mean_miss(F64.from_bits(middle)) > mean_miss { low = middle } else { high = middle }
+    if @mean_miss(F64.from_bits(middle)) > miss { low = middle } else { high = middle }
   }
 
   F64.from_bits(low)

@@ -2,11 +2,12 @@
 
 part fisher_report
 
+import hint
 import math { ExactSum, pi }
 import random { Rng }
 import vectors { Vec3, vec3 }
 import ./direction { Direction, normalize }
-import ./falloff { Falloff, max_concentration, min_preference }
+import ./falloff { Estimate, Falloff, max_concentration, min_preference }
 import ./numbers { Fraction }
 import ./problems { FitProblem, InputProblem, length_is_far_off, math_is_inaccurate }
 import ./region { Region, is_balanced }
@@ -128,28 +129,33 @@ pub fn Fisher.fit(observations: [Direction]) -> Fisher fails FitProblem {
 
   // The limits are written out, so that changing the code's constants breaks the proof.
   spec average = mean_vector(observations)
-  spec length = if are_copies(observations) { 1.0 } else { average.length() }
+  spec preference = if are_copies(observations) { 1.0 } else { average.length() }
   spec middle = if are_copies(observations) { observations[0] } else { direction_of(average) }
   claim if observations.is_empty() {
     fails FitProblem.no_observations
-  } else if length <= 1e-12 {
+  } else if preference <= 1e-12 {
     fails FitProblem.no_preferred_direction
-  } else if mean_miss(observations, middle) * length <= 1e-28 {
+  } else if mean_miss(observations, middle) * preference <= 1e-28 {
     fails FitProblem.no_spread
   } else {
     succeeds and result.cone.has_limits(middle, 0.0, pi)
   }
 
-  (center, preference) = fit_center(observations)
-  rate = Falloff.direction.fit_rate(mean_miss(observations, center), preference)
-  Fisher { cone: Region.sphere_around(center), concentration: rate / 2.0 }
+  fit = estimate(observations)
+  rate = Falloff.direction.fit_rate(fit.miss, fit.preference)
+  Fisher { cone: Region.sphere_around(fit.center), concentration: rate / 2.0 }
 }
 
 spec fn are_copies(observations: [Direction]) -> Bool {
   observations.size > 0 and every seen in observations { seen == observations[0] }
 }
 
-// Returns the direction of the observations' mean, and its length.
+fn estimate(observations: [Direction]) -> Estimate<Direction> fails FitProblem {
+  (center, preference) = fit_center(observations)
+  Estimate { center, miss: mean_miss(observations, center), preference }
+}
+
+// Returns the direction of the observations' mean, and its length, which is their preference.
 fn fit_center(observations: [Direction]) -> (Direction, F64) fails FitProblem {
   first = observations.first() else fail :no_observations
 
@@ -172,6 +178,9 @@ fn mean_miss(observations: [Direction], center: Direction) -> F64 {
 
 // The sums are exact, so observations cancel out whatever their order and number.
 fn mean_vector(observations: [Direction]) -> Vec3<F64> {
+  // Inlined in `estimate`, this loop takes a sixth more instructions.
+  hint.no_inline()
+
   var x = ExactSum.new(), y = ExactSum.new(), z = ExactSum.new()
   for seen in observations {
     x.add(seen.x)

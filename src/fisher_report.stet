@@ -3,15 +3,15 @@
 part of fisher
 
 import math { pi }
-import ./confidence { check_level, default_level, doubled, margin_angle }
+import ./confidence {
+  chance_of_strength, check_level, default_level, doubled, margin_angle, miss_beyond_rounding,
+}
 import ./direction { Direction }
-import ./falloff { has_no_spread }
 import ./numbers { to_fraction }
 import ./problems {
   FitProblem, InputProblem, fraction_is_far_off, length_is_far_off, math_is_inaccurate,
 }
 import ./region { Region }
-import ./tails { chi_squared_tail }
 
 pub type DirectionReport {
   pub readonly count: Size,
@@ -60,31 +60,23 @@ pub fn Fisher.report(observations: [Direction], level: F64 = default_level) -> D
   }
 
   check_level(level)
-  (center, length) = fit_center(observations)
+  fit = estimate(observations)
   count = observations.size
-  miss = miss_beyond_rounding(mean_miss(observations, center), length)
 
-  // Twice the miss is 1 - length with all its digits, so this gives copies a strength of exactly 1.
-  strength = to_fraction(length / (length + 2.0 * miss))
+  // This miss has all its digits already, and twice it is 1 - preference. The strength is that
+  // preference again, but exactly 1 for observations with no spread.
+  miss = miss_beyond_rounding(fit.miss, fit)
+  strength = to_fraction(fit.preference / (fit.preference + 2.0 * miss))
   margin = doubled(margin_angle(:direction, count, level, miss, strength))
   DirectionReport {
     count,
-    center,
+    center: fit.center,
     strength,
-    chance: chi_squared_tail(3, 3.0 * F64(count) * strength * strength),
+    chance: chance_of_strength(count, strength),
     margin,
-    cone: Region.cone(center, margin),
+    cone: Region.cone(fit.center, margin),
     precision: precision_of(count, miss),
   }
-}
-
-// Returns 0 for observations that their fit refuses as having no spread.
-fn miss_beyond_rounding(miss: F64, length: F64) -> F64 {
-  claim 0.0 <= result <= 1.0
-  claim (result == 0.0) == has_no_spread(miss, length)
-
-  if not (0.0 < length <= 1.01) { fraction_is_far_off() }
-  if has_no_spread(miss, length) { 0.0 } else { to_fraction(miss) }
 }
 
 fn precision_of(count: Size, miss: F64) -> F64? {

@@ -5,7 +5,7 @@ part rotation_report
 import math { pi }
 import random { Rng }
 import ./direction { Direction }
-import ./falloff { Falloff, max_concentration }
+import ./falloff { Estimate, Falloff, max_concentration }
 import ./problems { FitProblem, InputProblem, length_is_far_off, math_is_inaccurate }
 import ./rotation { Rotation, from_half_angle, rescale }
 import ./scatter { find_center }
@@ -43,10 +43,10 @@ pub fn RotationFisher.density(self, turn: Rotation) -> F64 { @log_density(turn).
 
 // Returns the density's natural logarithm, even where the density is too small for an F64.
 pub fn RotationFisher.log_density(self, turn: Rotation) -> F64 {
-  @log_peak - 2.0 * @concentration * miss(@center, turn)
+  @log_peak - 2.0 * @concentration * miss_of(turn, @center)
 }
 
-fn miss(center: Rotation, turn: Rotation) -> F64 {
+fn miss_of(turn: Rotation, center: Rotation) -> F64 {
   between = center.inverse().then(turn)
   between.x * between.x + between.y * between.y + between.z * between.z
 }
@@ -78,8 +78,14 @@ pub fn RotationFisher.fit(observations: [Rotation]) -> RotationFisher fails FitP
   claim (fails FitProblem.no_observations) == observations.is_empty()
   claim if succeeds { 0.0 <= result.concentration <= 1e30 }
 
+  fit = estimate(observations)
+  build(fit.center, Falloff.rotation.fit_rate(fit.miss, fit.preference) / 2.0)
+}
+
+fn estimate(observations: [Rotation]) -> Estimate<Rotation> fails FitProblem {
   (center, preference) = fit_center(observations)
-  build(center, Falloff.rotation.fit_rate(mean_miss(observations, center), preference) / 2.0)
+  total = math.sum_of(observations, seen => miss_of(seen, center))
+  Estimate { center, miss: total / F64(observations.size), preference }
 }
 
 fn fit_center(observations: [Rotation]) -> (Rotation, F64) fails FitProblem {
@@ -95,7 +101,3 @@ fn fit_center(observations: [Rotation]) -> (Rotation, F64) fails FitProblem {
 }
 
 fn parts_of(turn: Rotation) -> [F64; 4] { [turn.w, turn.x, turn.y, turn.z] }
-
-fn mean_miss(observations: [Rotation], center: Rotation) -> F64 {
-  math.sum_of(observations, seen => miss(center, seen)) / F64(observations.size)
-}

@@ -3,14 +3,14 @@
 part of rotation_fisher
 
 import math { pi }
-import ./confidence { check_level, default_level, doubled, margin_angle }
-import ./falloff { has_no_spread }
+import ./confidence {
+  chance_of_strengths, check_level, default_level, doubled, margin_angle, miss_beyond_rounding,
+}
 import ./problems {
   FitProblem, InputProblem, fraction_is_far_off, length_is_far_off, math_is_inaccurate,
 }
 import ./rotation { Rotation }
-import ./scatter { find_strengths }
-import ./tails { chi_squared_tail }
+import ./scatter { find_strengths, fine_miss, fine_preference }
 
 pub type RotationReport {
   pub readonly count: Size,
@@ -52,22 +52,14 @@ pub fn RotationFisher.report(observations: [Rotation], level: F64 = default_leve
   }
 
   check_level(level)
-  (center, preference) = fit_center(observations)
+  fit = estimate(observations)
   count = observations.size
   strengths = find_strengths(observations, parts_of)
-  [first, second, third, fourth] = strengths
-
-  // This is also 1 - first, but that loses a tight cluster's digits.
-  measured = second + third + fourth
-  spread = if has_no_spread(mean_miss(observations, center), preference) { 0.0 } else { measured }
-  unevenness = math.sum_of(strengths, strength => (strength - 0.25).powi(2))
-  RotationReport {
-    count,
-    center,
-    strengths,
-    chance: chi_squared_tail(9, 12.0 * F64(count) * unevenness),
-    margin: doubled(margin_angle(:rotation, count, level, spread, first - second)),
-  }
+  miss = miss_beyond_rounding(fine_miss(strengths, :rotation), fit)
+  preference = fine_preference(strengths, :rotation)
+  margin = doubled(margin_angle(:rotation, count, level, miss, preference))
+  chance = chance_of_strengths(count, strengths)
+  RotationReport { count, center: fit.center, strengths, chance, margin }
 }
 
 // A quaternion and its negative are copies.

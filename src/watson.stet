@@ -8,7 +8,7 @@ import vectors { vec3 }
 import ./axis { Axis }
 import ./circle { is_on_circle }
 import ./direction { Direction, normalize }
-import ./falloff { Falloff, max_concentration }
+import ./falloff { Estimate, Falloff, max_concentration }
 import ./problems { FitProblem, InputProblem, length_is_far_off, math_is_inaccurate }
 import ./scatter { find_center }
 
@@ -82,8 +82,8 @@ pub fn Watson.fit_cluster(observations: [Axis]) -> Watson fails FitProblem {
   claim (fails FitProblem.no_observations) == observations.is_empty()
   claim if succeeds { 0.0 <= result.concentration <= 1e30 }
 
-  (center, preference) = fit_center(observations, :axis)
-  build(center, Falloff.axis.fit_rate(mean_miss(observations, center, :axis), preference))
+  fit = estimate(observations, :axis)
+  build(fit.center, Falloff.axis.fit_rate(fit.miss, fit.preference))
 }
 
 // Returns the girdle that makes the observations likeliest. Its center is the pole of their plane,
@@ -94,8 +94,14 @@ pub fn Watson.fit_girdle(observations: [Axis]) -> Watson fails FitProblem {
   claim (fails FitProblem.no_observations) == observations.is_empty()
   claim if succeeds { -1e30 <= result.concentration <= 0.0 }
 
-  (pole, preference) = fit_center(observations, :girdle)
-  build(pole, -Falloff.girdle.fit_rate(mean_miss(observations, pole, :girdle), preference))
+  fit = estimate(observations, :girdle)
+  build(fit.center, -Falloff.girdle.fit_rate(fit.miss, fit.preference))
+}
+
+fn estimate(observations: [Axis], falloff: Falloff) -> Estimate<Axis> fails FitProblem {
+  (center, preference) = fit_center(observations, falloff)
+  total = math.sum_of(observations, seen => miss_of(seen, center, falloff))
+  Estimate { center, miss: total / F64(observations.size), preference }
 }
 
 fn fit_center(observations: [Axis], falloff: Falloff) -> (Axis, F64) fails FitProblem {
@@ -110,7 +116,3 @@ fn fit_center(observations: [Axis], falloff: Falloff) -> (Axis, F64) fails FitPr
 }
 
 fn parts_of(axis: Axis) -> [F64; 3] { [axis.direction.x, axis.direction.y, axis.direction.z] }
-
-fn mean_miss(observations: [Axis], center: Axis, falloff: Falloff) -> F64 {
-  math.sum_of(observations, seen => miss_of(seen, center, falloff)) / F64(observations.size)
-}

@@ -4,13 +4,14 @@ part of watson
 
 import math { pi }
 import ./axis { Axis }
-import ./confidence { check_level, default_level, margin_angle, widest_angle }
-import ./falloff { Falloff, has_no_spread }
+import ./confidence {
+  chance_of_strengths, check_level, default_level, margin_angle, miss_beyond_rounding, widest_angle,
+}
+import ./falloff { Falloff }
 import ./problems {
   FitProblem, InputProblem, fraction_is_far_off, length_is_far_off, math_is_inaccurate,
 }
 import ./scatter { find_strengths, fine_miss, fine_preference }
-import ./tails { chi_squared_tail }
 
 pub type AxisReport {
   pub readonly count: Size,
@@ -86,27 +87,16 @@ pub fn Watson.report_girdle(observations: [Axis], level: F64 = default_level) ->
 fn report_on(observations: [Axis], falloff: Falloff, level: F64) -> AxisReport
     fails InputProblem | FitProblem {
   check_level(level)
-  (center, preference) = fit_center(observations, falloff)
+  fit = estimate(observations, falloff)
   count = observations.size
   strengths = find_strengths(observations, parts_of)
-  miss = if has_no_spread(mean_miss(observations, center, falloff), preference) {
-    0.0
-  } else {
-    fine_miss(strengths, falloff)
-  }
-
+  miss = miss_beyond_rounding(fine_miss(strengths, falloff), fit)
   margin = if falloff is :girdle and is_two_axes(observations) {
     widest_angle
   } else {
     margin_angle(falloff, count, level, miss, fine_preference(strengths, falloff))
   }
 
-  unevenness = math.sum_of(strengths, strength => (strength - 1.0 / 3.0).powi(2))
-  AxisReport {
-    count,
-    center,
-    strengths,
-    chance: chi_squared_tail(5, 7.5 * F64(count) * unevenness),
-    margin,
-  }
+  chance = chance_of_strengths(count, strengths)
+  AxisReport { count, center: fit.center, strengths, chance, margin }
 }
