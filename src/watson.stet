@@ -13,13 +13,7 @@ import ./problems { FitProblem, InputProblem, length_is_far_off, math_is_inaccur
 import ./scatter { find_center }
 
 // The density is proportional to exp(concentration * cos(angle from the center)^2).
-pub type Watson {
-  pub readonly center: Axis,
-  pub readonly concentration: F64,
-  // This is :axis for a cluster, or :girdle. Only `build` reads that from the concentration's sign.
-  falloff: Falloff,
-  log_peak: F64,
-}
+pub type Watson { pub readonly center: Axis, pub readonly concentration: F64, log_peak: F64 }
 
 // A positive concentration gathers axes around `center`. A negative one gathers them in a girdle,
 // along the plane at right angles to it. A large one spreads draws by about
@@ -38,9 +32,13 @@ pub fn Watson.new(center: Axis, concentration: F64) -> Watson fails InputProblem
 pub fn Watson.even() -> Watson { build(Axis.along(Direction.plus_z()), 0.0) }
 
 fn build(center: Axis, concentration: F64) -> Watson {
-  falloff: Falloff = if concentration < 0.0 { :girdle } else { :axis }
-  mean_height = falloff.mean_height(concentration.abs())
-  Watson { center, concentration, falloff, log_peak: -(2.0 * pi * mean_height).ln() }
+  mean_height = falloff_for(concentration).mean_height(concentration.abs())
+  Watson { center, concentration, log_peak: -(2.0 * pi * mean_height).ln() }
+}
+
+// Only this reads a concentration's sign. All else tells a cluster from a girdle by its Falloff.
+fn falloff_for(concentration: F64) -> Falloff {
+  if concentration < 0.0 { :girdle } else { :axis }
 }
 
 // Returns the probability per steradian. Each axis counts once, so they cover 2 * pi in all.
@@ -48,7 +46,7 @@ pub fn Watson.density(self, axis: Axis) -> F64 { @log_density(axis).exp() }
 
 // Returns the density's natural logarithm, even where the density is too small for an F64.
 pub fn Watson.log_density(self, axis: Axis) -> F64 {
-  @log_peak - @concentration.abs() * miss_of(axis, @center, @falloff)
+  @log_peak - @concentration.abs() * miss_of(axis, @center, falloff_for(@concentration))
 }
 
 // Returns the squared sine of an axis's angle from a cluster's center, or from a girdle's plane.
@@ -60,10 +58,11 @@ fn miss_of(axis: Axis, center: Axis, falloff: Falloff) -> F64 {
 pub fn Watson.draw(self, edit rng: Rng) -> Axis {
   claim never panics except [math_is_inaccurate]
 
-  (across, along) = @falloff.draw_lengths(@concentration.abs(), edit rng)
+  falloff = falloff_for(@concentration)
+  (across, along) = falloff.draw_lengths(@concentration.abs(), edit rng)
 
   // What's across a girdle is along its pole.
-  (cosine, sine) = if @falloff is :girdle { (across, along) } else { (along, across) }
+  (cosine, sine) = if falloff is :girdle { (across, along) } else { (along, across) }
   prove is_on_circle(cosine, sine)
   Axis.along(@center.direction.tilted(cosine, sine, rng.float()))
 }
