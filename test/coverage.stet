@@ -3,17 +3,13 @@
 
 import directions { Axis, Direction, Fisher, Rotation, RotationFisher, Watson }
 import random { Rng }
+import ./support { confirm }
 
 // A share near 95% or 5% then has a standard error of 0.22%.
 const samples = 10_000
 
 type Kind = pointing | cluster | girdle | turning
 type Outcome { holds_center: Bool, chance: F64 }
-type Misled { what: Text, share: F64 }
-
-Misled is Shown {
-  fn text(self) -> Text { "wrong: {@what}, in {@share} of samples" }
-}
 
 fn try_sample(kind: Kind, concentration: F64, count: Size, edit rng: Rng) -> Outcome {
   center = Direction(2.0, -3.0, 6.0)
@@ -56,8 +52,8 @@ fn share_of<E>(happens: fn() -> Bool fails E) -> F64 {
   times / F64(samples)
 }
 
-fn confirm(what: Str, share: F64, low: F64, high: F64) {
-  if not (low <= share <= high) { fail Misled { what, share } }
+fn confirm_share(what: Str, share: F64, low: F64, high: F64) {
+  confirm("{what}, in {share} of samples", low <= share <= high)
 }
 
 // The README gives these figures, for scatter that's all along one line.
@@ -81,7 +77,7 @@ fn confirm_streaks() {
       ("directions along a streak", pointing, for_streak),
       ("axes along a streak", axes, for_streak),
     ] {
-      confirm("{count} {what} hold their center", held, expected - 0.015, expected + 0.015)
+      confirm_share("{count} {what} hold their center", held, expected - 0.015, expected + 0.015)
     }
   }
 }
@@ -105,11 +101,11 @@ fn main() {
       for concentration in [10.0, 1e3, 1e18] {
         held = share_of(() => try_sample(kind, concentration, count, edit rng).holds_center)
         what = "{count} {kind.name} draws at {concentration} hold their center"
-        confirm(what, held, 0.94, if is_large { 0.98 } else { 1.0 })
+        confirm_share(what, held, 0.94, if is_large { 0.98 } else { 1.0 })
       }
 
       alarms = share_of(() => try_sample(kind, 0.0, count, edit rng).chance < 0.05)
-      confirm(
+      confirm_share(
         "{count} even {kind.name} draws look orderly",
         alarms,
         if is_large { 0.04 } else { 0.0 },

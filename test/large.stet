@@ -1,35 +1,21 @@
 // Draws and fits a million of each kind, which shows a bias that's too small for the other tests.
 // It also reports on a million of each, and checks a million balanced draws.
 
-import directions { Axis, Direction, Fisher, Region, Rotation, RotationFisher, Watson }
+import directions { Axis, Direction, Fisher, FitProblem, Region, Rotation, RotationFisher, Watson }
 import math { pi }
 import random
+import ./support { confirm }
 
 const count = 1_000_000
-
-type Missed { what: Text }
-
-Missed is Shown {
-  fn text(self) -> Text { "wrong: {@what}" }
-}
-
-fn confirm(what: Str, holds: Bool) {
-  if not holds { fail Missed { what } }
-}
 
 fn confirm_fit(what: Str, center_error: F64, concentration_ratio: F64) {
   confirm("the center of {what}", center_error < 0.003)
   confirm("the concentration of {what}", concentration_ratio.is_near(1.0, 0.005))
 }
 
-fn cancel_out(observations: [Direction]) -> Bool {
-  _ = Fisher.fit(observations) catch problem { return problem is :no_preferred_direction }
-  false
-}
-
-fn axes_cancel_out(observations: [Axis]) -> Bool {
-  _ = Watson.fit_cluster(observations) catch problem { return problem is :no_preferred_direction }
-  false
+fn refusal_of<T>(fit: fn() -> T fails FitProblem) -> FitProblem? {
+  _ = fit() catch problem { return problem }
+  none
 }
 
 fn confirm_margin(what: Str, margin: F64, expected: F64) {
@@ -64,15 +50,10 @@ fn confirm_reports(turn: Rotation) {
   confirm_margin("rotations", turns.margin, spread * (2.604912 / F64(count)).sqrt())
 }
 
-fn girdle_has_no_spread(observations: [Axis]) -> Bool {
-  _ = Watson.fit_girdle(observations) catch problem { return problem is :no_spread }
-  false
-}
-
 fn confirm_repeats() {
   two = List.filled(count / 2, Axis(1.0, 0.0, 0.2)) + List.filled(count / 2, Axis(1.0, 0.1, 0.2))
   confirm("the margin of two axes", Watson.report_girdle(two).margin == pi / 2.0)
-  confirm("the fit of two axes", girdle_has_no_spread(two))
+  confirm("the fit of two axes", refusal_of(() => Watson.fit_girdle(two)) == :no_spread)
 
   (reading, turn) = (Direction(3.0, 0.0, 4.0), Rotation.from_quaternion(1.0, 2.0, 3.0, 4.0))
   confirm("copies of a direction", Fisher.report(List.filled(count, reading)).center == reading)
@@ -107,7 +88,8 @@ fn main() {
   fisher = Fisher.fit(pointing)
   confirm_fit("directions", fisher.center().angle_to(center), fisher.concentration / 4.0)
 
-  confirm("opposites", cancel_out(pointing + pointing.map(draw => draw.opposite())))
+  opposed = pointing + pointing.map(draw => draw.opposite())
+  confirm("opposites", refusal_of(() => Fisher.fit(opposed)) == :no_preferred_direction)
 
   axis = Axis.along(center)
   cluster = Watson.fit_cluster(Watson(axis, 4.0).draws(edit rng, count))
@@ -117,7 +99,8 @@ fn main() {
 
   // In this order, a plain sum's rounding would pile up into a preference.
   crossed = List.filled(count / 2, axis) + List.filled(count / 2, Axis(3.0, 2.0, 0.0))
-  confirm("axes at right angles", axes_cancel_out(crossed))
+  refusal = refusal_of(() => Watson.fit_cluster(crossed))
+  confirm("axes at right angles", refusal == :no_preferred_direction)
 
   turn = Rotation.about(center, 2.0)
   turns = RotationFisher.fit(RotationFisher(turn, 4.0).draws(edit rng, count))

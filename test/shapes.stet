@@ -4,6 +4,7 @@
 import directions { Axis, Direction, Fisher, Region, Rotation, RotationFisher, Watson }
 import math { pi }
 import random
+import ./support { confirm }
 
 const count = 1_000_000
 const bins = 20
@@ -11,14 +12,8 @@ const bins = 20
 // By chance, chi squared exceeds this about once in 300,000 times.
 const max_chi_squared = 60.0
 
-type Misshapen { what: Text, chi_squared: F64 }
-
-Misshapen is Shown {
-  fn text(self) -> Text { "wrong shape: {@what}, with a chi squared of {@chi_squared}" }
-}
-
 // Fails unless the values could have come from a density that goes as `height` on `low..high`.
-fn confirm(what: Str, values: [F64], low: F64, high: F64, height: fn(F64) -> F64) {
+fn confirm_shape(what: Str, values: [F64], low: F64, high: F64, height: fn(F64) -> F64) {
   width = (high - low) / F64(bins)
   var seen = List.filled(bins, 0.0)
   for value in values {
@@ -35,14 +30,14 @@ fn confirm(what: Str, values: [F64], low: F64, high: F64, height: fn(F64) -> F64
     chi_squared += (seen[bin] - expected).powi(2) / expected
   }
 
-  if not (chi_squared < max_chi_squared) { fail Misshapen { what, chi_squared } }
+  confirm("the shape of {what}, whose chi squared is {chi_squared}", chi_squared < max_chi_squared)
 }
 
 fn confirm_around(what: Str, center: Direction, draws: [Direction]) {
   start = center.vector().unit_perpendicular() else panic("a center has unit length")
   side = center.vector().cross(start)
   azimuths = draws.map(draw => draw.vector().dot(side).atan2(draw.vector().dot(start)))
-  confirm("around {what}", azimuths, -pi, pi, _ => 1.0)
+  confirm_shape("around {what}", azimuths, -pi, pi, _ => 1.0)
 }
 
 // A draw and its twin aren't independent, so the fresh draws and the twins are tested apart.
@@ -50,7 +45,7 @@ fn confirm_balanced(what: Str, region: Region, draws: [Direction], height: fn(F6
   for start in 0..2 {
     half = List.filled_by(draws.size / 2, i => draws[2 * i + start])
     cosines = half.map(draw => draw.dot(region.center))
-    confirm(what, cosines, region.max_angle.cos(), region.min_angle.cos(), height)
+    confirm_shape(what, cosines, region.max_angle.cos(), region.min_angle.cos(), height)
     confirm_around(what, region.center, half)
   }
 }
@@ -60,13 +55,19 @@ fn main() {
   center = Direction(2.0, -3.0, -6.0)
 
   in_band = Region.band(center, 0.5, 2.0).draws(edit rng, count)
-  confirm("a band", in_band.map(draw => draw.dot(center)), F64.cos(2.0), F64.cos(0.5), _ => 1.0)
+  confirm_shape(
+    "a band",
+    in_band.map(draw => draw.dot(center)),
+    F64.cos(2.0),
+    F64.cos(0.5),
+    _ => 1.0,
+  )
   confirm_around("a band", center, in_band)
 
   for max_angle in [1.0, pi] {
     draws = Fisher(center, 2.0, max_angle).draws(edit rng, count)
     cosines = draws.map(draw => draw.dot(center))
-    confirm("directions", cosines, max_angle.cos(), 1.0, cosine => (2.0 * cosine).exp())
+    confirm_shape("directions", cosines, max_angle.cos(), 1.0, cosine => (2.0 * cosine).exp())
     confirm_around("directions", center, draws)
   }
 
@@ -75,7 +76,7 @@ fn main() {
       if axis.direction.dot(center) < 0.0 { axis.direction.opposite() } else { axis.direction }
     })
 
-    confirm(
+    confirm_shape(
       "axes",
       ends.map(end => end.dot(center)),
       0.0,
@@ -88,10 +89,16 @@ fn main() {
   for k in [0.0, 2.0] {
     turns = RotationFisher(Rotation.identity(), k).draws(edit rng, count)
     angles = turns.map(turn => 2.0 * turn.w.abs().acos())
-    confirm("rotations", angles, 0.0, pi, angle => (1.0 - angle.cos()) * (k * angle.cos()).exp())
+    confirm_shape(
+      "rotations",
+      angles,
+      0.0,
+      pi,
+      angle => (1.0 - angle.cos()) * (k * angle.cos()).exp(),
+    )
 
     pivots = turns.map(turn => Direction(turn.x * turn.w, turn.y * turn.w, turn.z * turn.w))
-    confirm("rotations' axes", pivots.map(pivot => pivot.z), -1.0, 1.0, _ => 1.0)
+    confirm_shape("rotations' axes", pivots.map(pivot => pivot.z), -1.0, 1.0, _ => 1.0)
     confirm_around("rotations' axes", Direction.plus_z(), pivots)
   }
 
