@@ -30,19 +30,22 @@ test "in a cone of any tiny angle, the density is that of a flat disk" (seed: u3
   expect Fisher(center, rng.float(), angle).log_density(center).is_near(-log_area, 1e-12)
 }
 
+// Returns whether the draws' angles from the center follow the cluster's density.
+fn Fisher.is_followed_by(self, draws: [Direction]) -> Bool {
+  upright = Fisher(Direction.plus_z(), @concentration, @cone.max_angle)
+  reach = min(@cone.max_angle, 8.0 / @concentration.sqrt())
+  follows(draws.map(draw => @center().angle_to(draw)), 0.0, reach, angle => {
+    upright.density(Direction.from_angles(angle, 0.0) catch _ { panic("it's finite") })
+      * circle_length(angle)
+  })
+}
+
 test "draws follow the density, with or without a cone" {
   concentration = each(0.0, 1e-300, 0.7, 10.0, 1e4, 1e20)
   max_angle = each(pi, 0.4, 1e-10)
   var rng = random.new(4)
-  center = Direction(-1.0, 4.0, -8.0)
-  draws = Fisher(center, concentration, max_angle).draws(edit rng, 3000)
-
-  upright = Fisher(Direction.plus_z(), concentration, max_angle)
-  reach = min(max_angle, 8.0 / concentration.sqrt())
-  expect follows(draws.map(draw => center.angle_to(draw)), 0.0, reach, angle => {
-    upright.density(Direction.from_angles(angle, 0.0) catch _ { panic("it's finite") })
-      * circle_length(angle)
-  })
+  cluster = Fisher(Direction(-1.0, 4.0, -8.0), concentration, max_angle)
+  expect cluster.is_followed_by(cluster.draws(edit rng, 3000))
 }
 
 test "draws go evenly around the center, at every distance" {
@@ -126,16 +129,11 @@ test "fresh draws follow the density, and so do twins" {
   max_angle = each(pi, 0.4, 1e-10)
   var rng = random.new(23)
   center = Direction(-1.0, 4.0, -8.0)
-  both = Fisher(center, concentration, max_angle).balanced_draws(edit rng, 6000)
-
-  upright = Fisher(Direction.plus_z(), concentration, max_angle)
-  reach = min(max_angle, 8.0 / concentration.sqrt())
+  cluster = Fisher(center, concentration, max_angle)
+  both = cluster.balanced_draws(edit rng, 6000)
   for draws in [every_other(both, 0), every_other(both, 1)] {
     expect goes_evenly_around(center.vector(), draws.map(draw => draw.vector()))
-    expect follows(draws.map(draw => center.angle_to(draw)), 0.0, reach, angle => {
-      upright.density(Direction.from_angles(angle, 0.0) catch _ { panic("it's finite") })
-        * circle_length(angle)
-    })
+    expect cluster.is_followed_by(draws)
   }
 }
 

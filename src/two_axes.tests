@@ -3,6 +3,7 @@ import random
 import ./axis { Axis }
 import ./checks { rounds_to }
 import ./rotation_fisher { RotationFisher }
+import ./samples { moved }
 
 test "two axes say nothing of their plane's margin, and a third in it gives 0" {
   (count, chance, margin) = each((2, 0.282647, pi / 2.0), (3, 0.415880, 0.0))
@@ -52,10 +53,6 @@ fn reread(axis: Axis, edit rng: random.Rng) -> Axis {
 
   v = end.vector() * rng.normal()
   Axis(v.x, v.y, v.z)
-}
-
-fn moved(axis: Axis, angle: F64, edit rng: random.Rng) -> Axis {
-  Axis.along(axis.direction.tilted(angle.cos(), angle.sin(), rng.float()))
 }
 
 test "a girdle of two axes has the widest margin, however they're repeated" (seed: u32, extra: u8) {

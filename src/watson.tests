@@ -1,4 +1,5 @@
 import ./checks { Part, azimuth, circle_length, follows, goes_evenly_around, has_repeats, is_even }
+import ./samples { moved }
 
 fn at_angle(angle: F64) -> Axis {
   Axis.along(Direction.from_angles(angle, 0.0) catch _ { panic("the angle is finite") })
@@ -121,11 +122,10 @@ test "nothing nearby is likelier than the fit" (seed: u32, extra: u8, is_girdle:
   best = math.sum_of(observations, seen => fitted.log_density(seen))
 
   nudge = 0.01 / fitted.concentration.abs().sqrt()
-  moved = Axis.along(fitted.center.direction.tilted(nudge.cos(), nudge.sin(), rng.float()))
   for rival in [
     Watson(fitted.center, fitted.concentration * 1.01),
     Watson(fitted.center, fitted.concentration * 0.99),
-    Watson(moved, fitted.concentration),
+    Watson(moved(fitted.center, nudge, edit rng), fitted.concentration),
   ] {
     expect math.sum_of(observations, seen => rival.log_density(seen)) < best
   }
@@ -224,7 +224,7 @@ test "two axes lie exactly in one plane, even if they're close" (seed: u32) {
   var rng = random.new(seed)
   first = Watson.even().draw(edit rng)
   for angle in [1.0, 1e-2, 1e-5] {
-    second = Axis.along(first.direction.tilted(angle.cos(), angle.sin(), rng.float()))
+    second = moved(first, angle, edit rng)
     expect Watson.fit_girdle([first, second]) fails :no_spread
   }
 }
