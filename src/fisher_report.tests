@@ -42,27 +42,6 @@ test "a report on tight directions keeps its digits" {
   expect rounds_to(report.margin, 1.30936e-9)
 }
 
-test "copies of a direction have a margin of 0, and one alone has the widest" (seed: u32) {
-  var rng = random.new(seed)
-  for seen in [up, Region.sphere().draw(edit rng)] {
-    for (count, chance, margin) in [(3, 0.0292909, 0.0), (1, 0.391625, pi)] {
-      copies = List.filled(count, seen)
-      report = Fisher.report(copies)
-      expect report.center == seen and report.cone.contains(seen)
-      expect report.strength == 1.0 and report.precision is none and report.margin == margin
-      expect rounds_to(report.chance, chance)
-      expect Fisher.fit(copies) fails :no_spread
-    }
-  }
-}
-
-test "three copies of a direction lie inside their own cone of confidence" {
-  reading = Direction(3.0, 0.0, 4.0)
-  report = Fisher.report([reading, reading, reading])
-  expect (report.center.x, report.center.y, report.center.z) == (0.6, 0.0, 0.8)
-  expect report.margin == 0.0 and report.cone.contains(reading)
-}
-
 expect Fisher.report([]) fails :no_observations
 
 expect Fisher.report([

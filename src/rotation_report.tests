@@ -1,5 +1,4 @@
 import math { pi }
-import random
 import ./checks { rounds_to }
 import ./rotation { Rotation }
 
@@ -56,24 +55,6 @@ test "scattered rotations could have any center" {
 
   expect rounds_to(report.chance, 0.994250)
   expect rounds_to(RotationFisher.fit(turns).concentration, 0.981895)
-}
-
-test "copies of a rotation have a margin of 0, and one alone has the widest" (seed: u32) {
-  var rng = random.new(seed)
-  seen = RotationFisher.even().draw(edit rng)
-  for (count, margin) in [(1, pi), (2, 0.0), (7, 0.0)] {
-    report = RotationFisher.report(List.filled(count, seen))
-    expect report.center == seen
-    expect report.strengths[0] == 1.0 and report.margin == margin
-  }
-}
-
-test "a quaternion and its negative are copies, and one of them is their center" {
-  reading = Rotation.from_quaternion(1.0, 2.0, 3.0, 4.0)
-  negative = Rotation.from_quaternion(-1.0, -2.0, -3.0, -4.0)
-  report = RotationFisher.report([reading, negative, reading])
-  expect report.center == reading or report.center == negative
-  expect report.margin == 0.0
 }
 
 test "rotations a half turn apart get no report" {

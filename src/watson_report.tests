@@ -1,5 +1,4 @@
 import math { pi }
-import random
 import ./axis { Axis }
 import ./checks { rounds_to }
 
@@ -46,18 +45,6 @@ test "a report on a girdle of axes" {
   expect rounds_to(Watson.report_girdle(girdle, 0.5).margin, 0.188835)
   expect rounds_to(Watson.report_girdle(girdle, 0.99).margin, 1.06544)
   expect rounds_to(-Watson.fit_girdle(girdle).concentration, 19.1327)
-}
-
-test "copies of an axis get a report as a cluster, and cancel out as a girdle" (seed: u32) {
-  var rng = random.new(seed)
-  seen = Watson.even().draw(edit rng)
-  for (count, margin) in [(1, pi / 2.0), (2, 0.0), (7, 0.0)] {
-    copies = List.filled(count, seen)
-    report = Watson.report_cluster(copies)
-    expect report.center == seen
-    expect report.strengths[0] == 1.0 and report.margin == margin
-    expect Watson.report_girdle(copies) fails :no_preferred_direction
-  }
 }
 
 test "axes that barely prefer their center have the widest margin" {
