@@ -24,12 +24,6 @@
     a margin is from 0 to pi, or to pi / 2 for axes.
 
 ## Other rules
-- Axes or rotations cancel out when no single center is best, as with two axes at right angles, or
-  equal steps around a full turn. The scatter matrix's two deciding eigenvalues are then within
-  1e-12.
-- Observations have no spread when they're within about 1e-14 radians of their center, or for a
-  girdle, of one plane. That includes a single observation, and a girdle of two. The limit is looser
-  where the center is barely preferred, since rounding then moves it more.
 - Readings that differ only by rounding aren't copies. They're averaged, and can lie outside their
   margin of 0.
 - A cone or a band includes its edges, though rounding can put a direction that I make for an edge

@@ -1,5 +1,6 @@
 // Reports on many samples whose true center is known. This uses none of the reports' formulas, and
-// asks only whether a margin and a chance mean what they say.
+// asks only whether a margin and a chance mean what they say. It also checks the README's
+// figures for streaks and for small samples.
 
 import directions { Axis, Direction, Fisher, Rotation, RotationFisher, Watson }
 import random { Rng }
@@ -90,8 +91,21 @@ fn streak(count: Size, edit rng: Rng) -> List<Direction> {
   wobble(count, edit rng).map(t => Direction(t.sin(), 0.0, t.cos()))
 }
 
+// The README gives these figures too, for how far a small sample's fit overestimates.
+fn confirm_overestimates() {
+  var rng = random.new(5)
+  source = Fisher(Direction(2.0, -3.0, 6.0), 50.0)
+  for (count, expected) in [(2, 2.8), (3, 1.8), (5, 1.4), (10, 1.15)] {
+    fits = List.filled_by(samples, _ => Fisher.fit(source.draws(edit rng, count)).concentration)
+    ratio = fits.sorted()[samples / 2] / source.concentration
+    is_near = (ratio / expected).is_near(1.0, 0.06)
+    confirm("the median fit of {count} directions, at {ratio} times the truth", is_near)
+  }
+}
+
 fn main() {
   confirm_streaks()
+  confirm_overestimates()
 
   var rng = random.new(3)
   for kind in Kind.all {
