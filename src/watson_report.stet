@@ -90,6 +90,9 @@ fn report_on(observations: [Axis], falloff: Falloff, level: F64) -> AxisReport
   fit = estimate(observations, falloff)
   count = observations.size
   strengths = find_strengths(observations, parts_of)
+
+  // The fit's miss and preference decide whether there's any spread. The margin takes both again
+  // from the strengths, which keep the digits of a narrow fan.
   miss = miss_beyond_rounding(fine_miss(strengths, falloff), fit)
   margin = if falloff is :girdle and is_two_axes(observations) {
     widest_angle
