@@ -67,5 +67,7 @@ proof fn products_are_nearly_in_range(a: F64, b: F64, c: F64, d: F64) {
 
   // Twice a product is at most the sum of the two squares.
   prove (2.0 * (a * b)).abs() <= a * a + b * b + 1e-15
+
+  // The same holds for the other pair.
   prove (2.0 * (c * d)).abs() <= c * c + d * d + 1e-15
 }

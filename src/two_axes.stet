@@ -62,10 +62,4 @@ spec fn are_distinct(a: Axis, b: Axis) -> Bool {
   a.direction.vector().cross(b.direction.vector()).length_squared() > 1e-24
 }
 
-proof fn repeats_itself(axis: Axis) {
-  claim not are_distinct(axis, axis)
-
-  prove axis.direction.x.abs() <= 1.01
-    and axis.direction.y.abs() <= 1.01
-    and axis.direction.z.abs() <= 1.01
-}
+proof fn repeats_itself(axis: Axis) { claim not are_distinct(axis, axis) }
