@@ -2,7 +2,6 @@
 
 part fisher_report
 
-import hint
 import math { ExactSum, pi }
 import random { Rng }
 import vectors { Vec3, vec3 }
@@ -150,7 +149,8 @@ spec fn are_copies(observations: [Direction]) -> Bool {
   observations.size > 0 and every seen in observations { seen == observations[0] }
 }
 
-fn estimate(observations: [Direction]) -> Estimate<Direction> fails FitProblem {
+// Without `inline`, the mean's loop is merged into this, and takes a sixth more instructions.
+inline fn estimate(observations: [Direction]) -> Estimate<Direction> fails FitProblem {
   (center, preference) = fit_center(observations)
   Estimate { center, miss: mean_miss(observations, center), preference }
 }
@@ -178,9 +178,6 @@ fn mean_miss(observations: [Direction], center: Direction) -> F64 {
 
 // The sums are exact, so observations cancel out whatever their order and number.
 fn mean_vector(observations: [Direction]) -> Vec3<F64> {
-  // Inlined in `estimate`, this loop takes a sixth more instructions.
-  hint.no_inline()
-
   var x = ExactSum.new(), y = ExactSum.new(), z = ExactSum.new()
   for seen in observations {
     x.add(seen.x)
